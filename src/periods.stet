@@ -1,0 +1,16 @@
+// Asks Python where weeks and months begin and end. periods.py answers the port.
+
+// A day, counted from 1970-01-01. The range is that of Python's dates: the years 1 to 9999.
+pub type Day = Int where -719_162 <= it <= 2_932_896
+
+pub type Unit = week | month
+
+// Both ends are included. `last` isn't a Day, because the last week of 9999 ends in the next year.
+pub data Period { label: Text, first: Day, last: Int } where first <= last
+
+pub fn Period.has(self, day: Int) -> Bool { @first <= day <= @last }
+
+pub port Calendar {
+  // Lists the periods in order, from the one that has `first` to the one that has `last`.
+  periods_between(unit: Unit, first: Day, last: Day) readonly -> List<Period>
+}

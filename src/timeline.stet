@@ -1,0 +1,46 @@
+// An unbroken run of weeks or months. Nothing can be proved about the Python that forms them, so
+// its answer is checked here.
+import ./periods { Calendar, Day, Period, Unit }
+
+pub type Timeline { pub readonly periods: List<Period> }
+  // No day is in two periods.
+  claim are_in_order(@periods)
+
+spec fn are_in_order(periods: [Period]) -> Bool {
+  every later in 0..periods.size {
+    every earlier in 0..later { periods[earlier].last < periods[later].first }
+  }
+}
+
+// Python's periods overlap, have a gap, or don't reach the days that were asked for.
+pub data BrokenCalendar {}
+
+pub fn Timeline.between(unit: Unit, first: Day, last: Day) -> Timeline {
+  require first <= last
+
+  periods = Calendar.periods_between(unit, first, last)
+  has_both_ends = periods.first()?.has(first) == true and periods.last()?.has(last) == true
+  if not has_both_ends or not is_unbroken(periods) { fail BrokenCalendar {} }
+  Timeline { periods }
+}
+
+fn is_unbroken(periods: [Period]) -> Bool {
+  claim if result { are_in_order(periods) }
+
+  for at, period in periods {
+    invariant are_in_order(periods[..at])
+
+    if at > 0 and periods[at - 1].last != period.first - 1 { return false }
+  }
+
+  true
+}
+
+// Returns the position of the period that has this day, or none if it's outside the timeline.
+pub fn Timeline.position_of(self, day: Day) -> Int? {
+  claim if result is some(at) { 0 <= at < @periods.size }
+  claim every at, period in @periods { period.has(day) == (result == at) }
+
+  at = @periods.partition_point(period => period.last < day)
+  if at < @periods.size and @periods[at].has(day) { at } else { none }
+}
