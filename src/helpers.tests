@@ -1,8 +1,13 @@
 // Short ways for the tests to write their data.
 import time
-import ./periods { Day }
+import ./periods { Day, Period }
 
 pub fn day(text: Str) -> Day {
   date = time.Date.parse(text) else panic("a test's dates are valid")
   date.day_number()
+}
+
+pub fn month(label: Str) -> Period {
+  parsed = time.YearMonth.parse(label) else panic("a test's months are valid")
+  Period { label, first: parsed.first_day().day_number(), last: parsed.last_day().day_number() }
 }
