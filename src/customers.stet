@@ -1,0 +1,68 @@
+// Who signed up, and on which days they were active.
+import ./periods { Day, Period }
+
+pub type Customer {
+  pub readonly signed_up: Day,
+  pub readonly source: Text,
+  pub readonly active_days: List<Day> = [],
+}
+  claim @active_days.is_sorted()
+
+// Signing up counts as activity.
+pub fn Customer.is_active_in(self, period: Period) -> Bool {
+  claim result == (period.has(@signed_up) or @active_days.any(day => period.has(day)))
+
+  at = @active_days.partition_point(day => day < period.first)
+  period.has(@signed_up) or (at < @active_days.size and @active_days[at] <= period.last)
+}
+
+fn Customer.record(edit self, day: Day) {
+  claim @signed_up == old @signed_up and @source == old @source
+  claim every other: Day {
+    @active_days.has(other) == (other == day or (old @active_days).has(other))
+  }
+
+  claim if (old @active_days).has(day) { identical(self, old self) }
+
+  at = @active_days.partition_point(known => known < day)
+  if @active_days.get(at) != day { @active_days.insert(at, day) }
+}
+
+pub type Roster {
+  pub readonly by_id: Map<Text, Customer> = Map(),
+  pub readonly unknown_ids: Set<Text> = Set(),  // These have activity but no sign-up.
+}
+
+pub fn Roster.new() -> Roster { Roster {} }
+
+// A customer who signs up again keeps the earliest sign-up. On the same day, the source that sorts
+// first wins, so the order of the records doesn't matter.
+pub fn Roster.sign_up(edit self, id: Str, day: Day, source: Str) {
+  edit customer = @by_id.get_or_insert(id, Customer { signed_up: day, source })
+  if (day, source) < (customer.signed_up, customer.source[..]) {
+    customer.signed_up = day
+    customer.source = source
+  }
+}
+
+// Call this only after all of the sign-ups.
+pub fn Roster.record_activity(edit self, id: Str, day: Day) {
+  // A duplicate changes nothing, however many other records came between.
+  claim if (old self).has_recorded(id, day) { identical(self, old self) }
+  claim @has_recorded(id, day)
+  claim every other_id: Text {
+    every other_day: Day {
+      if (old self).has_recorded(other_id, other_day) { @has_recorded(other_id, other_day) }
+    }
+  }
+
+  if edit @by_id.get(id) is some(customer) { customer.record(day) } else { @unknown_ids.add(id) }
+}
+
+pub spec fn Roster.has_recorded(self, id: Str, day: Day) -> Bool {
+  if @by_id.get(id) is some(customer) {
+    customer.active_days.has(day)
+  } else {
+    @unknown_ids.has(id)
+  }
+}
