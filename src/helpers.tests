@@ -1,5 +1,6 @@
 // Short ways for the tests to write their data.
 import time
+import ./customers { Customer, Roster }
 import ./periods { Day, Period }
 
 pub fn day(text: Str) -> Day {
@@ -10,4 +11,11 @@ pub fn day(text: Str) -> Day {
 pub fn month(label: Str) -> Period {
   parsed = time.YearMonth.parse(label) else panic("a test's months are valid")
   Period { label, first: parsed.first_day().day_number(), last: parsed.last_day().day_number() }
+}
+
+pub fn customer(source: Str, signed_up: Str, active: [Str] = []) -> Customer {
+  var roster = Roster()
+  roster.sign_up("id", day(signed_up), source)
+  for date in active { roster.record_activity("id", day(date)) }
+  roster.by_id["id"]
 }

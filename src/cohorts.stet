@@ -1,0 +1,83 @@
+// Starting groups, and how many of their members are active later on.
+import ./coverage { Coverage }
+import ./customers { Customer }
+import ./periods { Period }
+import ./timeline { Timeline }
+
+// The customers who signed up in one period. `start` is that period's position in the timeline.
+pub data Cohort { start: Int, members: List<Customer> }
+
+// Returns the groups that have any members, oldest first.
+pub fn group(customers: [Customer], timeline: Timeline) -> List<Cohort> {
+  require customers.all(customer => timeline.position_of(customer.signed_up) is not none)
+
+  // A group is just those who signed up in its period, and each customer is in exactly one group.
+  claim every cohort in result { is_group_of(cohort, customers, timeline) }
+  claim every customer in customers { result.count(cohort => cohort.members.has(customer)) == 1 }
+
+  by_start = customers.group_by(customer => timeline.position_of(customer.signed_up))
+  var cohorts = List<Cohort>()
+  for start in 0..timeline.periods.size {
+    invariant every cohort in cohorts { is_group_of(cohort, customers, timeline) }
+    invariant every customer in customers {
+      cohorts.count(cohort => cohort.members.has(customer))
+        == Int(timeline.position_of(customer.signed_up) is some(at) and at < start)
+    }
+
+    members = by_start.get(start) else continue
+    proof filter_same(
+      customers,
+      customer => timeline.position_of(customer.signed_up) == start,
+      customer => timeline.periods[start].has(customer.signed_up),
+    )
+    cohorts.push(Cohort { start, members })
+  }
+
+  cohorts
+}
+
+spec fn is_group_of(cohort: Cohort, customers: [Customer], timeline: Timeline) -> Bool {
+  timeline.periods.get(cohort.start) is some(period)
+    and cohort.members == customers.filter(customer => period.has(customer.signed_up))
+}
+
+// Of the customers who were fully observed in a period, how many were active.
+pub data Retention { active: Size = 0, observed: Size = 0 } where active <= observed
+
+pub fn retention(members: [Customer], period: Period, coverage: Coverage) -> Retention {
+  claim result.observed == members.count(member => coverage.observes(period, member.source))
+  claim result.active == members.count(
+    member => coverage.observes(period, member.source) and member.is_active_in(period)
+  )
+
+  // Only those who are known to have been away can lower the figure.
+  claim result.observed - result.active
+    == members.count(member => is_known_absent(member, period, coverage))
+
+  nearby = coverage.during(period)
+  var active = 0, observed = 0
+  for at, member in members {
+    invariant observed - active
+      == members[..at].count(other => is_known_absent(other, period, coverage))
+
+    proof known_absence(member, period, coverage)
+
+    if not nearby.observes(period, member.source) { continue }
+    observed += 1
+    if member.is_active_in(period) { active += 1 }
+  }
+
+  Retention { active, observed }
+}
+
+// Every day of the period is over and was tracked, and the customer did nothing on any of them.
+pub spec fn is_known_absent(customer: Customer, period: Period, coverage: Coverage) -> Bool {
+  not period.has(customer.signed_up)
+    and not customer.active_days.any(day => period.has(day))
+    and every day in period.first..=period.last { coverage.tracks(day, customer.source) }
+}
+
+pub proof fn known_absence(customer: Customer, period: Period, coverage: Coverage) {
+  claim is_known_absent(customer, period, coverage)
+    == (coverage.observes(period, customer.source) and not customer.is_active_in(period))
+}
