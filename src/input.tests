@@ -1,0 +1,78 @@
+import system { FakeDisk }
+import ./helpers { customer, day }
+
+with Fs, Disk, FileInfo, FileControl = FakeDisk.new()
+
+fn file(contents: [u8]) -> Path {
+  Fs.files["data.csv"] = contents
+  "data.csv"
+}
+
+fn just_ann() -> Roster {
+  read_sign_ups(file("customer,date,source\nann,2024-01-05,ads\n"))
+}
+
+expect parse_day("2021-01-01T00:30:00+01:00") == day("2020-12-31")
+expect parse_day(each("2023-02-29", "0000-12-31", "1/2/2021", "9999-12-31T23:00:00-05:00")) is none
+
+test "columns are found by name, and cells are trimmed" {
+  var roster = read_sign_ups(
+    file("\u{feff}source,plan,date,customer\r\n\"a, b\",x,2024-01-05, ann\r\n\r\n,x,2024-01-06,bob")
+  )
+  read_activity(file("date,customer\n2024-02-01T10:00:00Z,ann\n"), edit roster)
+  expect roster.by_id["ann"] == customer("a, b", "2024-01-05", ["2024-02-01"])
+  expect roster.by_id["bob"] == customer("(none)", "2024-01-06")
+}
+
+fn with_third_line(row: Str) -> Roster {
+  read_sign_ups(file("customer,date,source\nann,2024-01-05,ads\n{row}\n"))
+}
+
+test "a bad row is reported with its line" {
+  expect with_third_line(" ,2024-01-05,ads") fails BadInput { line: 3, problem: :blank_customer }
+  expect with_third_line(each("bob,,ads", "bob,2024-13-01,ads")) fails BadInput {
+    line: 3,
+    problem: :bad_date("date"),
+  }
+
+  expect with_third_line("bob,2024-01-05") fails BadInput {
+    line: 3,
+    problem: :not_csv(:wrong_cell_count),
+  }
+
+  expect with_third_line("bob,2024-01-05,\"ads") fails BadInput {
+    line: 3,
+    problem: :not_csv(:unclosed_quote),
+  }
+}
+
+test "an empty or wrong export isn't taken to mean that nobody was active" {
+  var roster = just_ann()
+  expect read_activity(
+    file(each("", "user,date\n", "user,date\nann,2024-01-05\n")),
+    edit roster,
+  ) fails BadInput { line: 1, problem: :missing_column("customer") }
+}
+
+test "an outage's source is optional" {
+  roster = just_ann()
+  (first, last) = (day("2024-02-01"), day("2024-02-03"))
+  expect read_outages(file("start,end\n2024-02-01,2024-02-03"), roster) == [Outage { first, last }]
+  expect read_outages(
+    file("start,end,source\n2024-02-01,2024-02-03,\n2024-02-01,2024-02-03,ads"),
+    roster,
+  ) == [Outage { first, last }, Outage { first, last, source: "ads" }]
+}
+
+test "an outage that would hide nobody is refused" {
+  roster = just_ann()
+  expect read_outages(file("start,end\n2024-02-03,2024-02-01"), roster) fails BadInput {
+    line: 2,
+    problem: :backwards_outage,
+  }
+
+  expect read_outages(file("start,end,source\n2024-02-01,2024-02-03,Ads"), roster) fails BadInput {
+    line: 2,
+    problem: :unknown_source("Ads"),
+  }
+}
