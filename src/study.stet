@@ -1,0 +1,28 @@
+// The customers, laid out by week or by month. Every table is drawn from one of these.
+import ./cohorts { Cohort }
+import ./coverage { Coverage }
+import ./customers { Customer }
+import ./periods { Period, Unit }
+import ./timeline { Timeline }
+
+// A number of periods after a group's sign-up period.
+pub type Age = Int where it >= 1, "must be at least 1"
+
+pub data Study { unit: Unit, coverage: Coverage, timeline: Timeline, cohorts: List<Cohort> }
+
+pub fn Study.new(unit: Unit, customers: [Customer], coverage: Coverage) -> Study {
+  var first = coverage.through, last = coverage.through
+  for customer in customers {
+    first = min(first, customer.signed_up)
+    last = max(last, customer.signed_up)
+  }
+
+  timeline = Timeline.between(unit, first, last)
+  Study { unit, coverage, cohorts: cohorts.group(customers, timeline), timeline }
+}
+
+// Returns the period in which a group is this old, or none if that period hasn't begun.
+pub fn Study.period_at(self, cohort: Cohort, age: Age) -> Period? {
+  period = try @timeline.periods[cohort.start..].get(age)
+  if @coverage.has_begun(period) { period } else { none }
+}
