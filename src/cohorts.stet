@@ -54,7 +54,7 @@ pub fn retention(members: [Customer], period: Period, coverage: Coverage) -> Ret
   claim result.observed - result.active
     == members.count(member => is_known_absent(member, period, coverage))
 
-  nearby = coverage.during(period)
+  nearby = coverage.during([period])
   var active = 0, observed = 0
   for at, member in members {
     invariant observed - active

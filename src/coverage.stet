@@ -39,8 +39,11 @@ pub spec fn Coverage.tracks(self, day: Int, source: Str) -> Bool {
 }
 
 // Drops the outages at other times, so that asking about each customer is cheap.
-pub fn Coverage.during(self, period: Period) -> Coverage {
-  claim every source: Text { result.observes(period, source) == @observes(period, source) }
+pub fn Coverage.during(self, wanted: [Period]) -> Coverage {
+  claim every period in wanted {
+    every source: Text { result.observes(period, source) == @observes(period, source) }
+  }
 
-  Coverage { through: @through, outages: @outages.filter(outage => outage.overlaps(period)) }
+  outages = @outages.filter(outage => wanted.any(period => outage.overlaps(period)))
+  Coverage { through: @through, outages }
 }

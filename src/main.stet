@@ -57,6 +57,7 @@ fn run(options: Options) {
     }
 
     sections.push(report.retention_table(study, options.periods))
+    sections.push(report.movement_table(study))
   }
 
   io.with_stdout(add => add(sections.join("\n"))) catch e {

@@ -43,6 +43,18 @@ test "the retention table has no figure for what wasn't observed" with scenarios
   })
 }
 
+test "the movement table counts only those observed in both months" with scenarios {
+  with_tool(() => {
+    expect run_command(monthly).stdout.lines()[8..13].join("\n") == """
+      Period   New  Stayed  Lapsed  Returned  Still away  Unobserved   Kept
+      2020-12    1       1       1         0           0           0  50.0%
+      2021-01    0       0       0         1           0           2      -
+      2021-02    0       0       1         0           0           2  *0.0%
+      2021-03    1       0       0         0           0           3   open
+      """
+  })
+}
+
 test "the weekly tables come first, and then the monthly ones" with scenarios {
   with_tool(() => {
     weeks = run_command("s a --through 2021-03-10 --by week").stdout

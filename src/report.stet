@@ -1,6 +1,7 @@
 // Lays out the tables as text.
 import unicode
 import ./cohorts { Cohort, Retention }
+import ./movement { Move, Movement }
 import ./percent
 import ./study { Age, Study }
 
@@ -40,6 +41,44 @@ fn retention_cell(study: Study, cohort: Cohort, age: Age) -> Text? {
   retention = cohorts.retention(cohort.members, period, study.coverage)
   if retention.observed == 0 { return "outage" }
   if retention.observed < cohort.members.size { "*{rate(retention)}" } else { rate(retention) }
+}
+
+table move_heading(move: Move) -> Str {
+  :stayed     => "Stayed"
+  :lapsed     => "Lapsed"
+  :returned   => "Returned"
+  :still_away => "Still away"
+  :unobserved => "Unobserved"
+}
+
+pub fn movement_table(study: Study) -> Text {
+  var heading: List<Text> = ["Period", "New"]
+  for move in Move.all { heading.push(move_heading(move)) }
+  heading.push("Kept")
+
+  var rows: List<List<Text>> = [heading]
+  periods = study.timeline.periods
+  for at in 1..periods.size {
+    period = periods[at]
+    if not study.coverage.has_begun(period) { break }
+    movement = Movement.between(periods[at - 1], period, study.customers, study.coverage)
+    joined = study.customers.count(customer => period.has(customer.signed_up))
+
+    var row: List<Text> = [period.label, "{joined}"]
+    for move in Move.all { row.push("{movement.count(move)}") }
+    row.push(if study.coverage.has_finished(period) { kept(movement) } else { "open" })
+    rows.push(row)
+  }
+
+  section("Movement: what earlier customers did, compared with the {study.unit} before", rows)
+    + "Kept: stayed, out of stayed and lapsed. Unobserved: either {study.unit} is open or had an outage.\n"
+}
+
+fn kept(movement: Movement) -> Text {
+  stayed = movement.count(:stayed)
+  were_active = stayed + movement.count(:lapsed)
+  mark = if were_active > 0 and movement.count(:unobserved) > 0 { "*" } else { "" }
+  "{mark}{share(stayed, were_active)}"
 }
 
 fn rate(retention: Retention) -> Text { share(retention.active, retention.observed) }

@@ -8,7 +8,13 @@ import ./timeline { Timeline }
 // A number of periods after a group's sign-up period.
 pub type Age = Int where it >= 1, "must be at least 1"
 
-pub data Study { unit: Unit, coverage: Coverage, timeline: Timeline, cohorts: List<Cohort> }
+pub data Study {
+  unit: Unit,
+  customers: [Customer],
+  coverage: Coverage,
+  timeline: Timeline,
+  cohorts: List<Cohort>,
+}
 
 pub fn Study.new(unit: Unit, customers: [Customer], coverage: Coverage) -> Study {
   var first = coverage.through, last = coverage.through
@@ -18,7 +24,7 @@ pub fn Study.new(unit: Unit, customers: [Customer], coverage: Coverage) -> Study
   }
 
   timeline = Timeline.between(unit, first, last)
-  Study { unit, coverage, cohorts: cohorts.group(customers, timeline), timeline }
+  Study { unit, customers, coverage, cohorts: cohorts.group(customers, timeline), timeline }
 }
 
 // Returns the period in which a group is this old, or none if that period hasn't begun.

@@ -1,0 +1,69 @@
+// Who stayed, lapsed and returned from one period to the next.
+import ./cohorts { is_known_absent }
+import ./coverage { Coverage }
+import ./customers { Customer }
+import ./periods { Period }
+
+// What became of a customer who had signed up by the end of the earlier period.
+pub type Move = stayed | lapsed | returned | still_away | unobserved
+
+table observed_move(was_active: Bool, is_active: Bool) -> Move {
+  true  | true  => :stayed
+  true  | false => :lapsed
+  false | true  => :returned
+  false | false => :still_away
+}
+
+// Both periods have to be fully observed, even for a customer who was seen in them. Counting just
+// those who were seen would make it look as if nobody left during an outage.
+fn move_of(customer: Customer, before: Period, period: Period, coverage: Coverage) -> Move? {
+  // Nobody lapses, is away or has to return, unless we know that they did nothing.
+  claim (result is :lapsed)
+    == (had_joined(customer, before)
+      and is_known_active(customer, before, coverage)
+      and is_known_absent(customer, period, coverage))
+  claim if result is :still_away { is_known_absent(customer, period, coverage) }
+  claim if result is :returned | :still_away { is_known_absent(customer, before, coverage) }
+
+  proof cohorts.known_absence(customer, before, coverage)
+  proof cohorts.known_absence(customer, period, coverage)
+
+  if not had_joined(customer, before) { return none }
+  if not coverage.observes(before, customer.source)
+      or not coverage.observes(period, customer.source) {
+    return :unobserved
+  }
+
+  observed_move(customer.is_active_in(before), customer.is_active_in(period))
+}
+
+fn had_joined(customer: Customer, period: Period) -> Bool { customer.signed_up <= period.last }
+
+spec fn is_known_active(customer: Customer, period: Period, coverage: Coverage) -> Bool {
+  coverage.observes(period, customer.source) and customer.is_active_in(period)
+}
+
+// How many customers made each move.
+pub type Movement { counts: [Size; 5] }
+
+pub fn Movement.count(self, move: Move) -> Size { @counts[Int(move)] }
+
+pub fn Movement.between(
+  before: Period,
+  period: Period,
+  customers: [Customer],
+  coverage: Coverage,
+) -> Movement {
+  claim every move: Move {
+    result.count(move)
+      == customers.count(customer => move_of(customer, before, period, coverage) == move)
+  }
+
+  nearby = coverage.during([before, period])
+  var counts: [Size; 5] = [0; 5]
+  for customer in customers {
+    if move_of(customer, before, period, nearby) is some(move) { counts[Int(move)] += 1 }
+  }
+
+  Movement { counts }
+}
