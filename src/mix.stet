@@ -1,0 +1,103 @@
+// Splits a change in retention into changed behavior and a changed mix of sign-up sources, by
+// Kitagawa's method:
+//
+//   behavior = the sum over sources of (change in retention) * (average share of the group)
+//   mix      = the sum over sources of (change in share of the group) * (average retention)
+import ./cohorts { Retention }
+import ./percent { Percent }
+
+// How one source's customers did in the earlier group and in the later one.
+pub data SourceChange { source: Text, before: Retention, after: Retention }
+  where before.observed > 0 or after.observed > 0
+
+// Two retention figures, and the two parts of their difference in percentage points.
+pub data Split { before: Percent, after: Percent, behavior: Percent, mix: Percent }
+
+// Shares and rates are in billionths, so a product of two still fits in an Int.
+const scale = 1_000_000_000
+
+// A tenth of a point in the units of `split`'s sums, which leave their averages doubled.
+const tenth_of_a_point = 2 * scale * scale / 1000
+
+// Returns none if either group has nobody.
+pub fn split(sources: [SourceChange]) -> Split? {
+  claim (result is none)
+    == (sources.sum(each => each.before.observed) == 0
+      or sources.sum(each => each.after.observed) == 0)
+  claim if result is some(parts) { parts.behavior + parts.mix == parts.after - parts.before }
+  claim if result is some(parts) and sources.all(each => behaves_the_same(each)) {
+    parts.behavior == 0
+  }
+
+  (before, after) = totals(sources)
+  if before.observed == 0 or after.observed == 0 { return none }
+
+  var behavior = 0, mix = 0
+  for change in sources {
+    invariant if sources.all(each => behaves_the_same(each)) { behavior == 0 }
+
+    share_before = fraction(change.before.observed, before.observed)
+    share_after = fraction(change.after.observed, after.observed)
+    (rate_before, rate_after) = rates(change)
+    behavior += (rate_after - rate_before) * (share_before + share_after)
+    mix += (share_after - share_before) * (rate_before + rate_after)
+  }
+
+  rounded(before, after, behavior, mix)
+}
+
+spec fn behaves_the_same(change: SourceChange) -> Bool {
+  change.before.active * change.after.observed == change.after.active * change.before.observed
+}
+
+// Returns the retention of the earlier group as a whole, and of the later one.
+pub fn totals(sources: [SourceChange]) -> (Retention, Retention) {
+  before = Retention {
+    active: sources.sum(each => each.before.active),
+    observed: sources.sum(each => each.before.observed),
+  }
+
+  after = Retention {
+    active: sources.sum(each => each.after.active),
+    observed: sources.sum(each => each.after.observed),
+  }
+
+  (before, after)
+}
+
+// A source that's in just one group shows no change of behavior, so its one rate stands for both.
+fn rates(change: SourceChange) -> (Int, Int) {
+  claim if behaves_the_same(change) { result.0 == result.1 }
+
+  before = if change.before.observed > 0 { change.before } else { change.after }
+  after = if change.after.observed > 0 { change.after } else { change.before }
+  proof equal_ratios(before.active * scale, before.observed, after.active * scale, after.observed)
+  (fraction(before.active, before.observed), fraction(after.active, after.observed))
+}
+
+proof fn equal_ratios(a: Int, b: Int, c: Int, d: Int) {
+  require a >= 0, b > 0, c >= 0, d > 0
+  claim if a * d == c * b { a / b == c / d }
+
+  prove (a * d) / (b * d) == a / b
+  prove (c * b) / (b * d) == c / d
+}
+
+fn fraction(part: Size, whole: Size) -> Int {
+  require part <= whole and whole > 0
+
+  Int(i128(part) * scale / whole)
+}
+
+// Rounds the smaller part and gives the rest to the larger, so that the printed figures add up and
+// a part that's zero stays zero.
+fn rounded(before: Retention, after: Retention, behavior: Int, mix: Int) -> Split {
+  from = percent.of(before.active, before.observed)
+  to = percent.of(after.active, after.observed)
+  from_mix = if behavior.abs() <= mix.abs() { to - from - points(behavior) } else { points(mix) }
+  Split { before: from, after: to, behavior: to - from - from_mix, mix: from_mix }
+}
+
+fn points(sum: Int) -> Percent {
+  Percent.units(sum.mul_div(1, tenth_of_a_point, :half_even) else never)
+}
