@@ -18,6 +18,7 @@ data Options {
   outages: cli.File?,  // a CSV file with the columns start, end and, optionally, source
   unit: Unit?,         // print only the weekly or the monthly tables
   periods: Age = 12,   // follow each group for N periods
+  age: Age = 1,        // compare groups N periods after they signed up
 } where through.year >= 1, "--through is before the year 1"
 
 Options is cli.Cli {
@@ -58,6 +59,7 @@ fn run(options: Options) {
 
     sections.push(report.retention_table(study, options.periods))
     sections.push(report.movement_table(study))
+    sections.push(report.change_tables(study, options.age))
   }
 
   io.with_stdout(add => add(sections.join("\n"))) catch e {

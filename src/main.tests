@@ -55,6 +55,24 @@ test "the movement table counts only those observed in both months" with scenari
   })
 }
 
+test "groups are compared at the chosen age, if two were observed at it" with scenarios {
+  with_tool(() => {
+    expect run_command(monthly).stdout.ends_with("No two groups can be compared at that age.\n")
+    lines = run_command("s a --through 2021-03-10 --by month --age 2").stdout.lines()
+    expect lines.last_items(8).join("\n") == """
+      Behavior or mix: changes in retention at month +2, in percentage points
+      Groups              Before   After  Change  Behavior    Mix
+      2020-11 to 2020-12   50.0%  100.0%   +50.0     +75.0  -25.0
+
+      Sources: 2020-11 to 2020-12
+      Source  Share before  Share after  Retention before  Retention after
+      ads            50.0%       100.0%         0.0% of 1      100.0% of 1
+      search         50.0%         0.0%       100.0% of 1                -
+      """
+    expect run_command("{monthly} --age 0").exit_code == 2
+  })
+}
+
 test "the weekly tables come first, and then the monthly ones" with scenarios {
   with_tool(() => {
     weeks = run_command("s a --through 2021-03-10 --by week").stdout

@@ -1,8 +1,10 @@
 // Lays out the tables as text.
 import unicode
 import ./cohorts { Cohort, Retention }
+import ./comparisons { Comparison }
+import ./mix
 import ./movement { Move, Movement }
-import ./percent
+import ./percent { Percent }
 import ./study { Age, Study }
 
 pub fn retention_table(study: Study, max_age: Age) -> Text {
@@ -10,7 +12,7 @@ pub fn retention_table(study: Study, max_age: Age) -> Text {
   var rows: List<List<Text>> = [["Group", "Customers"]]
   rows[0].append(ages.map(age => "+{age}"))
   for cohort in study.cohorts {
-    var row: List<Text> = [study.timeline.periods[cohort.start].label, "{cohort.members.size}"]
+    var row: List<Text> = [study.label_of(cohort), "{cohort.members.size}"]
     row.append(ages.filter_map(age => retention_cell(study, cohort, age)))
     rows.push(row)
   }
@@ -40,7 +42,7 @@ fn retention_cell(study: Study, cohort: Cohort, age: Age) -> Text? {
 
   retention = cohorts.retention(cohort.members, period, study.coverage)
   if retention.observed == 0 { return "outage" }
-  if retention.observed < cohort.members.size { "*{rate(retention)}" } else { rate(retention) }
+  marked(rate(retention), is_partial: retention.observed < cohort.members.size)
 }
 
 table move_heading(move: Move) -> Str {
@@ -77,8 +79,62 @@ pub fn movement_table(study: Study) -> Text {
 fn kept(movement: Movement) -> Text {
   stayed = movement.count(:stayed)
   were_active = stayed + movement.count(:lapsed)
-  mark = if were_active > 0 and movement.count(:unobserved) > 0 { "*" } else { "" }
-  "{mark}{share(stayed, were_active)}"
+  marked(
+    share(stayed, were_active),
+    is_partial: were_active > 0 and movement.count(:unobserved) > 0,
+  )
+}
+
+// Lists each change, and then the sources behind the newest.
+pub fn change_tables(study: Study, age: Age) -> Text {
+  title = "Behavior or mix: changes in retention at {study.unit} +{age}, in percentage points"
+  found = comparisons.at_age(study, age)
+  newest = found.last() else return "{title}\nNo two groups can be compared at that age.\n"
+
+  var rows: List<List<Text>> = [["Groups", "Before", "After", "Change", "Behavior", "Mix"]]
+  for comparison in found {
+    split = comparison.split
+    rows.push([
+      "{comparison.earlier} to {comparison.later}",
+      marked("{split.before}%", comparison.is_partial),
+      marked("{split.after}%", comparison.is_partial),
+      signed(split.after - split.before),
+      signed(split.behavior),
+      signed(split.mix),
+    ])
+  }
+
+  "{section(title, rows)}\n{source_table(newest)}"
+}
+
+fn source_table(comparison: Comparison) -> Text {
+  (before, after) = mix.totals(comparison.sources)
+  var rows: List<List<Text>> = [
+    ["Source", "Share before", "Share after", "Retention before", "Retention after"],
+  ]
+  for change in comparison.sources {
+    rows.push([
+      change.source,
+      share(change.before.observed, before.observed),
+      share(change.after.observed, after.observed),
+      rate_and_size(change.before),
+      rate_and_size(change.after),
+    ])
+  }
+
+  section("Sources: {comparison.earlier} to {comparison.later}", rows)
+}
+
+fn rate_and_size(retention: Retention) -> Text {
+  if retention.observed == 0 { "-" } else { "{rate(retention)} of {retention.observed}" }
+}
+
+fn marked(figure: Str, is_partial: Bool) -> Text {
+  if is_partial { "*{figure}" } else { figure }
+}
+
+fn signed(points: Percent) -> Text {
+  if points > 0 { "+{points}" } else { "{points}" }
 }
 
 fn rate(retention: Retention) -> Text { share(retention.active, retention.observed) }

@@ -27,6 +27,8 @@ pub fn Study.new(unit: Unit, customers: [Customer], coverage: Coverage) -> Study
   Study { unit, customers, coverage, cohorts: cohorts.group(customers, timeline), timeline }
 }
 
+pub fn Study.label_of(self, cohort: Cohort) -> Str { @timeline.periods[cohort.start].label }
+
 // Returns the period in which a group is this old, or none if that period hasn't begun.
 pub fn Study.period_at(self, cohort: Cohort, age: Age) -> Period? {
   period = try @timeline.periods[cohort.start..].get(age)
