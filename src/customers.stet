@@ -12,8 +12,12 @@ pub type Customer {
 pub fn Customer.is_active_in(self, period: Period) -> Bool {
   claim result == (period.has(@signed_up) or @active_days.any(day => period.has(day)))
 
+  period.has(@signed_up) or @has_record_in(period)
+}
+
+pub fn Customer.has_record_in(self, period: Period) -> Bool {
   at = @active_days.partition_point(day => day < period.first)
-  period.has(@signed_up) or (at < @active_days.size and @active_days[at] <= period.last)
+  at < @active_days.size and @active_days[at] <= period.last
 }
 
 fn Customer.record(edit self, day: Day) {

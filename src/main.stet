@@ -9,6 +9,7 @@ import ./input
 import ./periods { Day, Unit }
 import ./report
 import ./study { Age, Study }
+import ./warnings
 
 // Prints retention tables that leave out unfinished periods and tracking outages.
 data Options {
@@ -40,6 +41,10 @@ fn reading<T: Owned>(
   }
 }
 
+fn warn(warning: LogLine?) {
+  if warning is some(message) { Log.line("retention: warning: {message}") }
+}
+
 fn run(options: Options) {
   var roster = reading(options.sign_ups, path => input.read_sign_ups(path))
   var coverage = Coverage { through: options.through.day_number() }
@@ -50,6 +55,9 @@ fn run(options: Options) {
   reading(options.activity, path => input.read_activity(path, edit roster))
 
   customers = roster.by_id.values()
+  warn(warnings.unknown_customers(roster))
+  warn(warnings.early_end(customers, coverage))
+
   var sections = List<Text>()
   for unit in Unit.all {
     if options.unit is some(chosen) and chosen != unit { continue }
@@ -57,6 +65,7 @@ fn run(options: Options) {
       fail Failure { message: "Python's calendar gave periods that don't fit together" }
     }
 
+    warn(warnings.silent_periods(study))
     sections.push(report.retention_table(study, options.periods))
     sections.push(report.movement_table(study))
     sections.push(report.change_tables(study, options.age))

@@ -75,10 +75,28 @@ test "groups are compared at the chosen age, if two were observed at it" with sc
 
 test "the weekly tables come first, and then the monthly ones" with scenarios {
   with_tool(() => {
-    weeks = run_command("s a --through 2021-03-10 --by week").stdout
-    months = run_command("s a --through 2021-03-10 --by month").stdout
-    expect weeks.contains("2020-W53")
-    expect run_command("s a --through 2021-03-10") == CommandResult { stdout: "{weeks}\n{months}" }
+    weeks = run_command("s a --through 2021-03-10 --by week")
+    months = run_command("s a --through 2021-03-10 --by month")
+    expect weeks.stdout.contains("2020-W53")
+    expect run_command("s a --through 2021-03-10") == CommandResult {
+      stdout: "{weeks.stdout}\n{months.stdout}",
+      stderr: weeks.stderr + months.stderr,
+    }
+  })
+}
+
+test "signs of missing activity are pointed out" with scenarios {
+  with_tool(() => {
+    expect run_command(monthly).stderr == ""
+    write_file("a", "customer,date\nann,2020-12-01\nANN,2021-01-01\nANN,2021-02-01\n")
+    expect run_command(monthly).stderr.lines() == [
+      "retention: warning: ids that have activity but no sign-up are left out: 1 of them",
+      "retention: warning: the last activity is on 2020-12-01, so check --through",
+      "retention: warning: months with no activity and no listed outage: 2, the latest being 2021-02",
+    ]
+
+    write_file("o", "start,end\n2021-01-01,2021-02-28\n")
+    expect not run_command(monthly).stderr.contains("no listed outage")
   })
 }
 

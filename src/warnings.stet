@@ -1,0 +1,33 @@
+// Signs that activity is missing from the files. We can't tell that from customers leaving, so the
+// tables take the files at their word, and the user is told.
+import time
+import ./coverage { Coverage }
+import ./customers { Customer, Roster }
+import ./periods { Period }
+import ./study { Study }
+
+pub fn unknown_customers(roster: Roster) -> LogLine? {
+  if roster.unknown_ids.is_empty() { return none }
+  "ids that have activity but no sign-up are left out: {roster.unknown_ids.size} of them"
+}
+
+pub fn early_end(customers: [Customer], coverage: Coverage) -> LogLine? {
+  last = try customers.filter_map(customer => customer.active_days.last()).max()
+  if last >= coverage.through { return none }
+  "the last activity is on {time.Date.from_day_number(last)}, so check --through"
+}
+
+pub fn silent_periods(study: Study) -> LogLine? {
+  silent = study.timeline.periods.filter(period => is_silent(study, period))
+  latest = try silent.last()
+  "{study.unit}s with no activity and no listed outage: {silent.size}, the latest being {latest.label}"
+}
+
+// Whether earlier customers are counted in this period, though nobody has a record in it.
+fn is_silent(study: Study, period: Period) -> Bool {
+  not study.customers.any(customer => customer.has_record_in(period))
+    and study.customers.any(
+      customer => customer.signed_up < period.first
+        and study.coverage.observes(period, customer.source)
+    )
+}
