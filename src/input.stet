@@ -23,7 +23,7 @@ pub fn Problem.message(self) -> LogLine {
     :bad_date(column) => "{column} must be like 2021-01-31 or 2021-01-31T09:30:00Z"
     :blank_customer => "customer is blank"
     :backwards_outage => "the outage ends before it starts"
-    :unknown_source(source) => "nobody signed up from the source {source}"
+    :unknown_source(source) => "no customer's first sign-up is from the source {source}"
   }
 }
 

@@ -1,5 +1,6 @@
 // These tests run the real main, and the real Python, on a simulated machine.
 import server/scenarios { CommandResult, run_command, start_command, write_file }
+import ./model { Visit, World }
 
 const sign_ups = """
   customer,date,source
@@ -141,5 +142,44 @@ test "a reader that goes away ends the tool with 141" with scenarios {
     process = start_command(monthly)
     process.close_output()
     expect process.wait_for_exit(1m) == 141
+  })
+}
+
+fn printed_for(world: World, visits: [Visit], unit: Unit) -> Text {
+  write_file("s", world.sign_ups_csv())
+  write_file("a", model.activity_csv(visits))
+  write_file("o", world.outages_csv())
+  outcome = run_command("s a --outages o --through {world.through()} --by {unit} --periods 99")
+  expect outcome.exit_code == if world.has_outage_of_unknown_source() { 1 } else { 0 }
+  outcome.stdout
+}
+
+// Returns the rows that begin with a period, with one space between their cells.
+fn rows_of(section: Str) -> List<Text> {
+  section.lines().filter(line => line.starts_with("20")).map(line => line.words().list().join(" "))
+}
+
+test "the tables match a simple model" (world: World, unit: Unit) with scenarios {
+  with_tool(() => {
+    printed = printed_for(world, world.visits, unit)
+    if world.has_outage_of_unknown_source() {
+      expect printed == ""
+      return
+    }
+
+    sections = printed.split_text("\n\n").map(section => rows_of(section))
+    expect sections[0] == world.retention_rows(is_weekly: unit == :week)
+    expect sections[1] == world.movement_rows(is_weekly: unit == :week)
+  })
+}
+
+test "neither duplicates nor activity that tracking missed change the report" (
+  world: World,
+  unit: Unit,
+) with scenarios {
+  with_tool(() => {
+    printed = printed_for(world, world.visits, unit)
+    expect printed_for(world, world.visits.reversed() + world.visits, unit) == printed
+    expect printed_for(world, world.tracked_visits(), unit) == printed
   })
 }
