@@ -63,6 +63,12 @@ pub fn Roster.record_activity(edit self, id: Str, day: Day) {
   if edit @by_id.get(id) is some(customer) { customer.record(day) } else { @unknown_ids.add(id) }
 }
 
+pub fn Roster.in_sign_up_order(self) -> List<Customer> {
+  var customers = @by_id.values()
+  customers.sort_by_int(customer => customer.signed_up)
+  customers
+}
+
 pub spec fn Roster.has_recorded(self, id: Str, day: Day) -> Bool {
   if @by_id.get(id) is some(customer) {
     customer.active_days.has(day)

@@ -54,7 +54,7 @@ fn run(options: Options) {
 
   reading(options.activity, path => input.read_activity(path, edit roster))
 
-  customers = roster.by_id.values()
+  customers = roster.in_sign_up_order()
   warn(warnings.unknown_customers(roster))
   warn(warnings.early_end(customers, coverage))
 

@@ -63,8 +63,9 @@ pub fn movement_table(study: Study) -> Text {
   for at in 1..periods.size {
     period = periods[at]
     if not study.coverage.has_begun(period) { break }
-    movement = Movement.between(periods[at - 1], period, study.customers, study.coverage)
-    joined = study.customers.count(customer => period.has(customer.signed_up))
+    earlier = study.joined_by(period.first - 1)
+    movement = Movement.between(periods[at - 1], period, earlier, study.coverage)
+    joined = study.joined_by(period.last).size - earlier.size
 
     var row: List<Text> = [period.label, "{joined}"]
     for move in Move.all { row.push("{movement.count(move)}") }

@@ -17,12 +17,11 @@ pub data Study {
 }
 
 pub fn Study.new(unit: Unit, customers: [Customer], coverage: Coverage) -> Study {
-  var first = coverage.through, last = coverage.through
-  for customer in customers {
-    first = min(first, customer.signed_up)
-    last = max(last, customer.signed_up)
-  }
+  require customers.map(customer => customer.signed_up).is_sorted()
 
+  through = coverage.through
+  first = min(customers.first()?.signed_up else through, through)
+  last = max(customers.last()?.signed_up else through, through)
   timeline = Timeline.between(unit, first, last)
   Study { unit, customers, coverage, cohorts: cohorts.group(customers, timeline), timeline }
 }
@@ -33,4 +32,9 @@ pub fn Study.label_of(self, cohort: Cohort) -> Str { @timeline.periods[cohort.st
 pub fn Study.period_at(self, cohort: Cohort, age: Age) -> Period? {
   period = try @timeline.periods[cohort.start..].get(age)
   if @coverage.has_begun(period) { period } else { none }
+}
+
+// Returns the customers who had signed up by the end of this day.
+pub fn Study.joined_by(self, day: Int) -> [Customer] {
+  @customers[..@customers.partition_point(customer => customer.signed_up <= day)]
 }

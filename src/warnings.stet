@@ -25,9 +25,7 @@ pub fn silent_periods(study: Study) -> LogLine? {
 
 // Whether earlier customers are counted in this period, though nobody has a record in it.
 fn is_silent(study: Study, period: Period) -> Bool {
-  not study.customers.any(customer => customer.has_record_in(period))
-    and study.customers.any(
-      customer => customer.signed_up < period.first
-        and study.coverage.observes(period, customer.source)
-    )
+  earlier = study.joined_by(period.first - 1)
+  earlier.any(customer => study.coverage.observes(period, customer.source))
+    and not study.joined_by(period.last).any(customer => customer.has_record_in(period))
 }
