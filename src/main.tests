@@ -34,9 +34,9 @@ fn with_tool(scene: fn()) {
 test "the retention table has no figure for what wasn't observed" with scenarios {
   with_tool(() => {
     expect run_command(monthly).stdout.lines()[1..5].join("\n") == """
-      Group    Customers      +1       +2     +3    +4
-      2020-11          2   50.0%  *100.0%  50.0%  open
-      2020-12          1  outage   100.0%   open
+      Group    Customers      +1      +2     +3    +4
+      2020-11          2   50.0%  outage  50.0%  open
+      2020-12          1  outage  100.0%   open
       2021-03          1
       """
     expect run_command("{monthly} --periods 1").stdout.lines()[2] == "2020-11          2   50.0%"
@@ -47,11 +47,11 @@ test "the retention table has no figure for what wasn't observed" with scenarios
 test "the movement table counts only those observed in both months" with scenarios {
   with_tool(() => {
     expect run_command(monthly).stdout.lines()[8..13].join("\n") == """
-      Period   New  Stayed  Lapsed  Returned  Still away  Unobserved   Kept
-      2020-12    1       1       1         0           0           0  50.0%
-      2021-01    0       0       0         1           0           2      -
-      2021-02    0       0       1         0           0           2  *0.0%
-      2021-03    1       0       0         0           0           3   open
+      Period   New  Stayed  Lapsed  Returned  Still away  Unobserved    Kept
+      2020-12    1       1       1         0           0           0   50.0%
+      2021-01    0       0       0         1           0           2  outage
+      2021-02    0       0       1         0           0           2  outage
+      2021-03    1       0       0         0           0           3    open
       """
   })
 }

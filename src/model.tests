@@ -90,9 +90,9 @@ fn World.has_begun(self, span: Span) -> Bool { span.days.any(day => date(day) <=
 
 fn World.is_open(self, span: Span) -> Bool { span.days.any(day => date(day) > @through()) }
 
-fn figure(part: Int, whole: Int, is_partial: Bool) -> Text {
+fn figure(part: Int, whole: Int) -> Text {
   tenths = (part * 2000 + whole) / (whole * 2)
-  "{if is_partial { "*" } else { "" }}{tenths / 10}.{tenths % 10}%"
+  "{tenths / 10}.{tenths % 10}%"
 }
 
 // Rows have one space between their cells.
@@ -110,10 +110,10 @@ pub fn World.retention_rows(self, is_weekly: Bool) -> List<Text> {
       cells.push(
         if @is_open(span) {
           "open"
-        } else if seen.is_empty() {
+        } else if seen != group {
           "outage"
         } else {
-          figure(active, seen.size, seen != group)
+          figure(active, seen.size)
         }
       )
     }
@@ -145,10 +145,12 @@ pub fn World.movement_rows(self, is_weekly: Bool) -> List<Text> {
     cells.push(
       if @is_open(span) {
         "open"
+      } else if seen != earlier {
+        "outage"
       } else if were_active == 0 {
         "-"
       } else {
-        figure(counts[0], were_active, seen != earlier)
+        figure(counts[0], were_active)
       }
     )
     rows.push(cells.join(" "))

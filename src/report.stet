@@ -20,8 +20,7 @@ pub fn retention_table(study: Study, max_age: Age) -> Text {
   section(
     "Retention: the share of each starting group that's active, by {study.unit}s since sign-up",
     rows,
-  )
-    + "open: the {study.unit} isn't over. outage: tracking was down. *: only some sources were observed.\n"
+  ) + "open: the {study.unit} isn't over. outage: tracking was down for some or all of the group.\n"
 }
 
 // Stops at the age of the oldest group.
@@ -36,13 +35,13 @@ fn shown_ages(study: Study, max_age: Age) -> List<Age> {
   ages
 }
 
+// A figure for part of a group isn't shown. With its best source hidden, it would look like a drop.
 fn retention_cell(study: Study, cohort: Cohort, age: Age) -> Text? {
   period = try study.period_at(cohort, age)
   if not study.coverage.has_finished(period) { return "open" }
 
   retention = cohorts.retention(cohort.members, period, study.coverage)
-  if retention.observed == 0 { return "outage" }
-  marked(rate(retention), is_partial: retention.observed < cohort.members.size)
+  if retention.observed < cohort.members.size { "outage" } else { rate(retention) }
 }
 
 table move_heading(move: Move) -> Str {
@@ -78,12 +77,8 @@ pub fn movement_table(study: Study) -> Text {
 }
 
 fn kept(movement: Movement) -> Text {
-  stayed = movement.count(:stayed)
-  were_active = stayed + movement.count(:lapsed)
-  marked(
-    share(stayed, were_active),
-    is_partial: were_active > 0 and movement.count(:unobserved) > 0,
-  )
+  if movement.count(:unobserved) > 0 { return "outage" }
+  share(movement.count(:stayed), movement.count(:stayed) + movement.count(:lapsed))
 }
 
 // Lists each change, and then the sources behind the newest.
@@ -95,17 +90,23 @@ pub fn change_tables(study: Study, age: Age) -> Text {
   var rows: List<List<Text>> = [["Groups", "Before", "After", "Change", "Behavior", "Mix"]]
   for comparison in found {
     split = comparison.split
+    mark = if comparison.is_partial { "*" } else { "" }
     rows.push([
-      "{comparison.earlier} to {comparison.later}",
-      marked("{split.before}%", comparison.is_partial),
-      marked("{split.after}%", comparison.is_partial),
+      "{comparison.earlier} to {comparison.later}{mark}",
+      "{split.before}%",
+      "{split.after}%",
       signed(split.after - split.before),
       signed(split.behavior),
       signed(split.mix),
     ])
   }
 
-  "{section(title, rows)}\n{source_table(newest)}"
+  var changes = section(title, rows)
+  if found.any(comparison => comparison.is_partial) {
+    changes.add("*: a source that an outage hid in one group is left out of both.\n")
+  }
+
+  "{changes}\n{source_table(newest)}"
 }
 
 fn source_table(comparison: Comparison) -> Text {
@@ -128,10 +129,6 @@ fn source_table(comparison: Comparison) -> Text {
 
 fn rate_and_size(retention: Retention) -> Text {
   if retention.observed == 0 { "-" } else { "{rate(retention)} of {retention.observed}" }
-}
-
-fn marked(figure: Str, is_partial: Bool) -> Text {
-  if is_partial { "*{figure}" } else { figure }
 }
 
 fn signed(points: Percent) -> Text {
