@@ -25,6 +25,9 @@ pub fn silent_periods(study: Study) -> LogLine? {
 
 // Whether earlier customers are counted in this period, though nobody has a record in it.
 fn is_silent(study: Study, period: Period) -> Bool {
+  // This spares a pass over everybody for each period up to a sign-up in the far future.
+  if not study.coverage.has_finished(period) { return false }
+
   earlier = study.joined_by(period.first - 1)
   earlier.any(customer => study.coverage.observes(period, customer.source))
     and not study.joined_by(period.last).any(customer => customer.has_record_in(period))

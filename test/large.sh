@@ -1,0 +1,21 @@
+#!/bin/sh
+# Runs the built program, $PROGRAM, on the demo's data at a large size.
+set -eu
+
+python3 "$(dirname "$0")/../demo/make_data.py" . 30000
+
+# Placeholder dates stretch the calendar as far as it goes.
+printf 'early,0001-01-01,ads\nlate,9999-12-31,ads\n' >> signups.csv
+"$PROGRAM" signups.csv activity.csv --outages outages.csv --through 2021-03-10 > once
+
+# Nobody's behavior changes in this data, so January's drop has to be put down to the mix.
+awk '/^2020-12 to 2021-01/ && $7 > -2 && $7 < 2 && $8 < -14 { found = 1 } END { exit !found }' once
+
+# The weekly groups have every customer once, and so do the monthly ones.
+customers=$(($(wc -l < signups.csv) - 1))
+awk '/^Group /, /^open:/ { sum += $2 } /^open:/ { print sum; sum = 0 }' once > sums
+printf '%s\n%s\n' "$customers" "$customers" | diff - sums
+
+{ cat activity.csv; tail -n +2 activity.csv | sort -r; } > doubled.csv
+"$PROGRAM" signups.csv doubled.csv --outages outages.csv --through 2021-03-10 > twice
+cmp once twice
