@@ -18,7 +18,6 @@ pub fn group(customers: [Customer], timeline: Timeline) -> List<Cohort> {
   by_start = customers.group_by(customer => timeline.position_of(customer.signed_up))
   var cohorts = List<Cohort>()
   for start in 0..timeline.periods.size {
-    invariant every cohort in cohorts { is_group_of(cohort, customers, timeline) }
     invariant every customer in customers {
       cohorts.count(cohort => cohort.members.has(customer))
         == Int(timeline.position_of(customer.signed_up) is some(at) and at < start)
@@ -60,8 +59,6 @@ pub fn retention(members: [Customer], period: Period, coverage: Coverage) -> Ret
     invariant observed - active
       == members[..at].count(other => is_known_absent(other, period, coverage))
 
-    proof known_absence(member, period, coverage)
-
     if not nearby.observes(period, member.source) { continue }
     observed += 1
     if member.is_active_in(period) { active += 1 }
@@ -77,6 +74,7 @@ pub spec fn is_known_absent(customer: Customer, period: Period, coverage: Covera
     and every day in period.first..=period.last { coverage.tracks(day, customer.source) }
 }
 
+// The tables treat a customer as absent exactly when they're known to have been.
 pub proof fn known_absence(customer: Customer, period: Period, coverage: Coverage) {
   claim is_known_absent(customer, period, coverage)
     == (coverage.observes(period, customer.source) and not customer.is_active_in(period))

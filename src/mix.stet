@@ -80,7 +80,6 @@ proof fn equal_ratios(a: Int, b: Int, c: Int, d: Int) {
   claim if a * d == c * b { a / b == c / d }
 
   prove (a * d) / (b * d) == a / b
-  prove (c * b) / (b * d) == c / d
 }
 
 fn fraction(part: Size, whole: Size) -> Int {

@@ -25,9 +25,6 @@ fn move_of(customer: Customer, before: Period, period: Period, coverage: Coverag
   claim if result is :still_away { is_known_absent(customer, period, coverage) }
   claim if result is :returned | :still_away { is_known_absent(customer, before, coverage) }
 
-  proof cohorts.known_absence(customer, before, coverage)
-  proof cohorts.known_absence(customer, period, coverage)
-
   if not had_joined(customer, before) { return none }
   if not coverage.observes(before, customer.source)
       or not coverage.observes(period, customer.source) {

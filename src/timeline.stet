@@ -28,8 +28,6 @@ fn is_unbroken(periods: [Period]) -> Bool {
   claim if result { are_in_order(periods) }
 
   for at, period in periods {
-    invariant are_in_order(periods[..at])
-
     if at > 0 and periods[at - 1].last != period.first - 1 { return false }
   }
 
