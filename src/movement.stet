@@ -17,13 +17,32 @@ table observed_move(was_active: Bool, is_active: Bool) -> Move {
 // Both periods have to be fully observed, even for a customer who was seen in them. Counting just
 // those who were seen would make it look as if nobody left during an outage.
 fn move_of(customer: Customer, before: Period, period: Period, coverage: Coverage) -> Move? {
-  // Nobody lapses, is away or has to return, unless we know that they did nothing.
-  claim (result is :lapsed)
-    == (had_joined(customer, before)
-      and is_known_active(customer, before, coverage)
-      and is_known_absent(customer, period, coverage))
-  claim if result is :still_away { is_known_absent(customer, period, coverage) }
-  claim if result is :returned | :still_away { is_known_absent(customer, before, coverage) }
+  claim (result is none) == (customer.signed_up > before.last)
+
+  // A move is reported exactly when we know what the customer did in both periods.
+  claim if result is some(move) {
+    (move is :stayed)
+      == (is_known_active(customer, before, coverage)
+        and is_known_active(customer, period, coverage))
+  }
+
+  claim if result is some(move) {
+    (move is :lapsed)
+      == (is_known_active(customer, before, coverage)
+        and is_known_absent(customer, period, coverage))
+  }
+
+  claim if result is some(move) {
+    (move is :returned)
+      == (is_known_absent(customer, before, coverage)
+        and is_known_active(customer, period, coverage))
+  }
+
+  claim if result is some(move) {
+    (move is :still_away)
+      == (is_known_absent(customer, before, coverage)
+        and is_known_absent(customer, period, coverage))
+  }
 
   if not had_joined(customer, before) { return none }
   if not coverage.observes(before, customer.source)
