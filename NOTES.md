@@ -3,14 +3,28 @@
 ## Open questions about the spec
 - **How long may an outage be before a period is lost?** The spec gives no allowance, so there's none: one hour leaves out its whole week and its whole month.
 - **How do we know where the data ends?** The files can't say, so `--through` is required. A day that isn't over yet is refused, even for made-up data.
-- **Whom does an outage hide?** The spec counts "those who could be fully observed", so an outage may name one sign-up source. Otherwise it hides everybody.
+- **Whom does an outage hide?** The spec counts "those who could be fully observed", so an outage may name one sign-up source. Otherwise it hides everybody. A group that's partly hidden gets no rate in the retention table, however few are hidden.
 - **Which change is split into behavior and mix?** The one between a starting group and the group before it, at the same age.
 - **Which time zone?** UTC. For another, give plain dates in that zone.
 
 ## Rules that must always hold
 1. A week or month that isn't over, or in which tracking was down, never counts as a customer leaving.
-2. Everybody who could be fully observed is counted.
+2. Everybody who could be fully observed is counted as staying, lapsing, returning or still away.
 3. Each customer belongs to exactly one starting group.
 4. A customer counts at most once in a period, and duplicate activity records change nothing.
 5. Each day is in exactly one week and one month, across New Year too.
 6. Behavior and mix add up to the change that's shown, and a different mix of sources alone is never blamed on behavior.
+
+## Other rules
+- A customer with several sign-ups keeps the earliest. On the same day, the source that sorts first wins.
+- Activity before a customer's sign-up changes no figure.
+- A sign-up after `--through` still joins its starting group, and is counted as new if its period has begun.
+- Sign-ups are taken to be complete even during an outage.
+- An outage covers the whole UTC days of its start and its end, even if it ends at midnight.
+- Ids and sources are trimmed, and then compared exactly. A blank source in the sign-ups is called `(none)`.
+- A bad row, a file with no header, an outage whose last day is before its first, and an outage of a source that no customer has all stop the run. Skipping one could make a false drop.
+- Years run from 1 to 9999, as Python's do.
+- A group that can't be compared with the one before it is compared with the latest that it can be.
+- A source that's in only one of two groups counts wholly as mix.
+- Of behavior and mix, the smaller is rounded and the larger takes the rest, so it may be off by 0.15 points.
+- The exit code is 1 for a bad file or lost output, and 2 for a bad command line. Warnings leave it 0.
