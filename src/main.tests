@@ -1,6 +1,6 @@
 // These tests run the real main, and the real Python, on a simulated machine.
 import server/scenarios { CommandResult, run_command, start_command, write_file }
-import ./model { Visit, World }
+import ./model { Change, Visit, World }
 
 const sign_ups = """
   customer,date,source
@@ -145,31 +145,66 @@ test "a reader that goes away ends the tool with 141" with scenarios {
   })
 }
 
-fn printed_for(world: World, visits: [Visit], unit: Unit) -> Text {
+fn printed_for(world: World, visits: [Visit], unit: Unit, age: Age = 1) -> Text {
   write_file("s", world.sign_ups_csv())
   write_file("a", model.activity_csv(visits))
   write_file("o", world.outages_csv())
-  outcome = run_command("s a --outages o --through {world.through()} --by {unit} --periods 99")
+  options = "--through {world.through()} --by {unit} --periods 99 --age {age}"
+  outcome = run_command("s a --outages o {options}")
   expect outcome.exit_code == if world.has_outage_of_unknown_source() { 1 } else { 0 }
   outcome.stdout
 }
 
-// Returns the rows that begin with a period, with one space between their cells.
-fn rows_of(section: Str) -> List<Text> {
-  section.lines().filter(line => line.starts_with("20")).map(line => line.words().list().join(" "))
+// Returns the lines, with one space between their cells.
+fn lines_of(section: Str) -> List<Text> {
+  section.lines().map(line => line.words().list().join(" "))
 }
 
-test "the tables match a simple model" (world: World, unit: Unit) with scenarios {
-  with_tool(() => {
-    printed = printed_for(world, world.visits, unit)
-    if world.has_outage_of_unknown_source() {
-      expect printed == ""
-      return
-    }
+// Returns the rows that begin with a period.
+fn rows_of(section: Str) -> List<Text> { lines_of(section).filter(line => line.starts_with("20")) }
 
-    sections = printed.split_text("\n\n").map(section => rows_of(section))
-    expect sections[0] == world.retention_rows(is_weekly: unit == :week)
-    expect sections[1] == world.movement_rows(is_weekly: unit == :week)
+fn expect_changes(sections: [Str], changes: [Change]) {
+  newest = changes.last() else {
+    expect sections.size == 1
+    expect sections[0].ends_with("No two groups can be compared at that age.\n")
+    return
+  }
+
+  rows = rows_of(sections[0])
+  expect rows.size == changes.size
+  for at, change in changes { expect change.allowed_rows().has(rows[at]) }
+  expect sections[0].contains("\n*: ") == changes.any(change => change.is_partial)
+
+  sources = lines_of(sections[1])
+  expect sources[0] == "Sources: {newest.title}"
+  expect sources[2..] == newest.source_rows()
+}
+
+fn expect_as_modeled(world: World, unit: Unit, age: Age) {
+  printed = printed_for(world, world.visits, unit, age)
+  if world.has_outage_of_unknown_source() {
+    expect printed == ""
+    return
+  }
+
+  is_weekly = unit == :week
+  sections = printed.split_text("\n\n").list()
+  expect rows_of(sections[0]) == world.retention_rows(is_weekly)
+  expect rows_of(sections[1]) == world.movement_rows(is_weekly)
+  expect_changes(sections[2..], world.changes(is_weekly, age))
+}
+
+type SmallAge = Int where 1 <= it <= 4
+
+test "the tables match a simple model" (world: World, unit: Unit, age: SmallAge) with scenarios {
+  with_tool(() => expect_as_modeled(world, unit, age))
+}
+
+test "a crowd's tables match the model at each age" (seed: Int) with scenarios {
+  world = World.crowded(seed)
+  with_tool(() => {
+    for age in 1..=2 { expect_as_modeled(world, :month, age) }
+    for age in [1, 2, 5] { expect_as_modeled(world, :week, age) }
   })
 }
 

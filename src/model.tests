@@ -1,10 +1,11 @@
 // A slow, obvious version of the tables, which main.tests compares with what the command prints. It
 // calls none of the program's code, and uses Stet's calendar in place of Python's.
+import random
 import time
 
 // The world is small, so that records collide. Its days straddle the end of a 53-week year.
-pub type Name = ann | bob | cy | di | ed
-pub type Source = ads | search
+pub type Name = ann | bob | cy | di | ed | numbered(u8)
+pub type Source = ads | referral | search
 pub type Offset = Int where 0 <= it <= 100
 
 pub data SignUp { name: Name, day: Offset, source: Source }
@@ -16,6 +17,27 @@ pub data World {
   visits: List<Visit>,
   gaps: List<Gap> where it.size <= 3,
   days_cut: Offset,
+}
+
+// A generated World seldom has two groups with several sources each, and this one usually does.
+pub fn World.crowded(seed: Int) -> World {
+  var rng = random.new(seed)
+  var world = World { sign_ups: [], visits: [], gaps: [], days_cut: rng.below(20) }
+  busy_days = List.filled_by(3 + rng.below(6), _ => rng.below(80))
+  for number in 0..10 + rng.below(30) {
+    name = Name.numbered(u8(number))
+    day = busy_days[rng.below(busy_days.size)]
+    world.sign_ups.push(SignUp { name, day, source: Source.all[rng.below(3)] })
+    for _ in 0..rng.below(10) { world.visits.push(Visit { name, day: rng.below(101) }) }
+  }
+
+  world.gaps = List.filled_by(rng.below(4), _ => Gap {
+    first: rng.below(101),
+    extra_days: rng.below(4),
+    source: Source.all.get(rng.below(4)),
+  })
+
+  world
 }
 
 fn date(offset: Int) -> time.Date {
@@ -70,7 +92,9 @@ fn spans(is_weekly: Bool) -> List<Span> {
   days_by_label.map((label, days) => Span { label, days })
 }
 
-fn World.people(self) -> List<SignUp> { Name.all.filter_map(name => @first_sign_up(name)) }
+fn World.people(self) -> List<SignUp> {
+  Set.of(@sign_ups.map(row => row.name)).keys().filter_map(name => @first_sign_up(name))
+}
 
 pub fn World.has_outage_of_unknown_source(self) -> Bool {
   @gaps.any(gap => gap.source is some(source) and @people().all(who => who.source != source))
@@ -90,10 +114,11 @@ fn World.has_begun(self, span: Span) -> Bool { span.days.any(day => date(day) <=
 
 fn World.is_open(self, span: Span) -> Bool { span.days.any(day => date(day) > @through()) }
 
-fn figure(part: Int, whole: Int) -> Text {
-  tenths = (part * 2000 + whole) / (whole * 2)
-  "{tenths / 10}.{tenths % 10}%"
-}
+fn tenths(part: Int, whole: Int) -> Int { (part * 2000 + whole) / (whole * 2) }
+
+fn percentage(amount: Int) -> Text { "{amount / 10}.{amount % 10}%" }
+
+fn figure(part: Int, whole: Int) -> Text { percentage(tenths(part, whole)) }
 
 // Rows have one space between their cells.
 pub fn World.retention_rows(self, is_weekly: Bool) -> List<Text> {
@@ -157,4 +182,117 @@ pub fn World.movement_rows(self, is_weekly: Bool) -> List<Text> {
   }
 
   rows
+}
+
+// The members of a starting group, and the period in which they're compared.
+data Group { label: Text, members: List<SignUp>, span: Span }
+
+fn World.groups(self, is_weekly: Bool, age: Int) -> List<Group> {
+  all = spans(is_weekly)
+  people = @people()
+  var groups = List<Group>()
+  for at, start in all {
+    members = people.filter(who => start.days.has(who.day))
+    span = all.get(at + age) else continue
+    if not members.is_empty() { groups.push(Group { label: start.label, members, span }) }
+  }
+
+  groups
+}
+
+// One source's part of a group, which has `whole` members that can be compared.
+data Part { active: Int, size: Int, whole: Int }
+
+fn Part.share(self) -> F64 { F64(@size) / F64(@whole) }
+
+fn Part.rate(self) -> F64 { F64(@active) / F64(@size) }
+
+fn Part.rate_cell(self) -> Text {
+  if @size == 0 { "-" } else { "{figure(@active, @size)} of {@size}" }
+}
+
+pub data Change { title: Text, is_partial: Bool, parts: List<(Source, Part, Part)> }
+
+fn World.part(self, group: Group, source: Source, hidden: [Source]) -> Part {
+  members = group.members.filter(who => who.source == source)
+  Part {
+    active: members.count(who => @is_active(who, group.span)),
+    size: members.size,
+    whole: group.members.count(who => not hidden.has(who.source)),
+  }
+}
+
+fn World.change(self, earlier: Group, later: Group) -> Change? {
+  hidden = [earlier, later]
+    .flat_map(group => group.members.filter(who => not @sees(who, group.span)))
+    .map(who => who.source)
+  if [earlier, later].any(group => group.members.all(who => hidden.has(who.source))) { return none }
+
+  parts = Source.all
+    .filter(source => not hidden.has(source))
+    .map(source => (source, @part(earlier, source, hidden), @part(later, source, hidden)))
+    .filter(((_, before, after)) => before.size + after.size > 0)
+  Change { title: "{earlier.label} to {later.label}", is_partial: not hidden.is_empty(), parts }
+}
+
+pub fn World.changes(self, is_weekly: Bool, age: Int) -> List<Change> {
+  groups = @groups(is_weekly, age)
+  var changes = List<Change>()
+  for at, later in groups {
+    possible = groups[..at].filter_map(earlier => @change(earlier, later))
+    if possible.last() is some(latest) { changes.push(latest) }
+  }
+
+  changes
+}
+
+// Returns behavior and mix, in tenths of a point and not rounded.
+fn Change.formula(self) -> (F64, F64) {
+  var behavior = 0.0, mix = 0.0
+  for (_, before, after) in @parts {
+    rate_before = if before.size > 0 { before.rate() } else { after.rate() }
+    rate_after = if after.size > 0 { after.rate() } else { before.rate() }
+    behavior += (rate_after - rate_before) * (before.share() + after.share()) * 500.0
+    mix += (after.share() - before.share()) * (rate_before + rate_after) * 500.0
+  }
+
+  (behavior, mix)
+}
+
+fn signed(amount: Int) -> Text {
+  sign = if amount > 0 { "+" } else if amount < 0 { "-" } else { "" }
+  "{sign}{amount.abs() / 10}.{amount.abs() % 10}"
+}
+
+// Two numbers that are this close are taken to be a tie.
+const hair = 0.0001
+
+fn nearest(amount: F64) -> List<Int> {
+  [amount - hair, amount + hair].map(each => each.round().to_int() else panic("parts are small"))
+}
+
+// The smaller part is rounded, and the larger takes the rest. That allows just one row, unless the
+// parts are the same size or the smaller is halfway between two tenths.
+pub fn Change.allowed_rows(self) -> List<Text> {
+  (_, first_before, first_after) = @parts[0]
+  from = tenths(@parts.sum(((_, before, _)) => before.active), first_before.whole)
+  to = tenths(@parts.sum(((_, _, after)) => after.active), first_after.whole)
+  (behavior, mix) = @formula()
+
+  var behaviors = List<Int>()
+  if behavior.abs() <= mix.abs() + hair { behaviors.append(nearest(behavior)) }
+  if mix.abs() <= behavior.abs() + hair {
+    behaviors.append(nearest(mix).map(rounded => to - from - rounded))
+  }
+
+  mark = if @is_partial { "*" } else { "" }
+  start = "{@title}{mark} {percentage(from)} {percentage(to)} {signed(to - from)}"
+  behaviors.map(part => "{start} {signed(part)} {signed(to - from - part)}")
+}
+
+pub fn Change.source_rows(self) -> List<Text> {
+  @parts.map(((source, before, after)) => {
+    shares = "{figure(before.size, before.whole)} {figure(after.size, after.whole)}"
+    "{source} {shares} {before.rate_cell()} {after.rate_cell()}"
+  })
 }
