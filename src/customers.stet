@@ -21,15 +21,17 @@ pub fn Customer.has_record_in(self, period: Period) -> Bool {
 }
 
 fn Customer.record(edit self, day: Day) {
-  claim @signed_up == old @signed_up and @source == old @source
-  claim every other: Day {
-    @active_days.has(other) == (other == day or (old @active_days).has(other))
-  }
-
+  claim @only_adds(day, old self)
   claim if (old @active_days).has(day) { identical(self, old self) }
 
   at = @active_days.partition_point(known => known < day)
   if @active_days.get(at) != day { @active_days.insert(at, day) }
+}
+
+pub spec fn Customer.only_adds(self, day: Day, before: Customer) -> Bool {
+  @signed_up == before.signed_up and @source == before.source and every other: Day {
+    @active_days.has(other) == (other == day or before.active_days.has(other))
+  }
 }
 
 pub type Roster {
@@ -37,11 +39,27 @@ pub type Roster {
   pub readonly unknown_ids: Set<Text> = Set(),  // These have activity but no sign-up.
 }
 
-pub fn Roster.new() -> Roster { Roster {} }
+pub fn Roster.new() -> Roster {
+  claim result.by_id.is_empty() and result.unknown_ids.is_empty()
+
+  Roster {}
+}
 
 // A customer who signs up again keeps the earliest sign-up. On the same day, the source that sorts
 // first wins, so the order of the records doesn't matter.
 pub fn Roster.sign_up(edit self, id: Str, day: Day, source: Str) {
+  claim @by_id.has(id) and @differs_only_in(id, old self)
+  claim identical(@unknown_ids, old @unknown_ids)
+  claim if not (old @by_id).has(id) { @by_id[id] == Customer { signed_up: day, source } }
+  claim if (old @by_id).get(id) is some(known) {
+    @by_id[id]
+      == if day < known.signed_up or (day == known.signed_up and source < known.source) {
+        Customer { signed_up: day, source, active_days: known.active_days }
+      } else {
+        known
+      }
+  }
+
   edit customer = @by_id.get_or_insert(id, Customer { signed_up: day, source })
   if (day, source) < (customer.signed_up, customer.source[..]) {
     customer.signed_up = day
@@ -60,6 +78,14 @@ pub fn Roster.record_activity(edit self, id: Str, day: Day) {
     }
   }
 
+  // The record adds that one day to that one customer, or else notes an unknown id.
+  claim @by_id.has(id) == (old @by_id).has(id) and @differs_only_in(id, old self)
+  claim if (old @by_id).get(id) is some(known) { @by_id[id].only_adds(day, known) }
+  claim every other: Text {
+    @unknown_ids.has(other)
+      == ((old @unknown_ids).has(other) or (other == id and not @by_id.has(id)))
+  }
+
   if edit @by_id.get(id) is some(customer) { customer.record(day) } else { @unknown_ids.add(id) }
 }
 
@@ -75,4 +101,9 @@ pub spec fn Roster.has_recorded(self, id: Str, day: Day) -> Bool {
   } else {
     @unknown_ids.has(id)
   }
+}
+
+// No other customer was added, lost or changed.
+pub spec fn Roster.differs_only_in(self, id: Str, before: Roster) -> Bool {
+  every other: Text { other == id or @by_id.get(other) == before.by_id.get(other) }
 }
