@@ -3,8 +3,9 @@
 import ./periods { Calendar, Day, Period, Unit }
 
 pub type Timeline { pub readonly periods: List<Period> }
-  // No day is in two periods.
+  // No day is in two periods, and none falls between two.
   claim are_in_order(@periods)
+  claim have_no_gaps(@periods)
 
 spec fn are_in_order(periods: [Period]) -> Bool {
   every later in 0..periods.size {
@@ -12,11 +13,20 @@ spec fn are_in_order(periods: [Period]) -> Bool {
   }
 }
 
+spec fn have_no_gaps(periods: [Period]) -> Bool {
+  every at in 1..periods.size { periods[at - 1].last + 1 == periods[at].first }
+}
+
+pub spec fn Timeline.spans(self, day: Int) -> Bool {
+  @periods.size > 0 and @periods[0].first <= day <= @periods[@periods.size - 1].last
+}
+
 // Python's periods overlap, have a gap, or don't reach the days that were asked for.
 pub data BrokenCalendar {}
 
 pub fn Timeline.between(unit: Unit, first: Day, last: Day) -> Timeline {
   require first <= last
+  claim if succeeds { result.spans(first) and result.spans(last) }
 
   periods = Calendar.periods_between(unit, first, last)
   has_both_ends = periods.first()?.has(first) == true and periods.last()?.has(last) == true
@@ -25,6 +35,7 @@ pub fn Timeline.between(unit: Unit, first: Day, last: Day) -> Timeline {
 }
 
 fn is_unbroken(periods: [Period]) -> Bool {
+  claim result == have_no_gaps(periods)
   claim if result { are_in_order(periods) }
 
   for at, period in periods {
@@ -36,6 +47,7 @@ fn is_unbroken(periods: [Period]) -> Bool {
 
 // Returns the position of the period that has this day, or none if it's outside the timeline.
 pub fn Timeline.position_of(self, day: Day) -> Int? {
+  claim (result is not none) == @spans(day)
   claim if result is some(at) { 0 <= at < @periods.size }
   claim every at, period in @periods { period.has(day) == (result == at) }
 
