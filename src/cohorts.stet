@@ -10,10 +10,7 @@ pub data Cohort { start: Int, members: List<Customer> }
 // Returns the groups that have any members, oldest first.
 pub fn group(customers: [Customer], timeline: Timeline) -> List<Cohort> {
   require customers.all(customer => timeline.position_of(customer.signed_up) is not none)
-
-  // A group is just those who signed up in its period, and each customer is in exactly one group.
-  claim every cohort in result { is_group_of(cohort, customers, timeline) }
-  claim every customer in customers { result.count(cohort => cohort.members.has(customer)) == 1 }
+  claim are_groups_of(result, customers, timeline)
 
   by_start = customers.group_by(customer => timeline.position_of(customer.signed_up))
   var cohorts = List<Cohort>()
@@ -35,8 +32,18 @@ pub fn group(customers: [Customer], timeline: Timeline) -> List<Cohort> {
   cohorts
 }
 
-spec fn is_group_of(cohort: Cohort, customers: [Customer], timeline: Timeline) -> Bool {
+// A group is just those who signed up in its period, and each customer is in exactly one group.
+pub spec fn are_groups_of(cohorts: [Cohort], customers: [Customer], timeline: Timeline) -> Bool {
+  (every cohort in cohorts { is_group_of(cohort, customers, timeline) })
+    and (every customer in customers { cohorts.count(cohort => cohort.members.has(customer)) == 1 })
+    and every later in 0..cohorts.size {
+      every earlier in 0..later { cohorts[earlier].start < cohorts[later].start }
+    }
+}
+
+pub spec fn is_group_of(cohort: Cohort, customers: [Customer], timeline: Timeline) -> Bool {
   timeline.periods.get(cohort.start) is some(period)
+    and cohort.members.size > 0
     and cohort.members == customers.filter(customer => period.has(customer.signed_up))
 }
 

@@ -90,9 +90,19 @@ pub fn Roster.record_activity(edit self, id: Str, day: Day) {
 }
 
 pub fn Roster.in_sign_up_order(self) -> List<Customer> {
+  // Nobody is lost or doubled.
+  claim is_permutation(result, @by_id.values())
+  claim are_in_sign_up_order(result)
+
   var customers = @by_id.values()
   customers.sort_by_int(customer => customer.signed_up)
   customers
+}
+
+pub spec fn are_in_sign_up_order(customers: [Customer]) -> Bool {
+  every later in 0..customers.size {
+    every earlier in 0..later { customers[earlier].signed_up <= customers[later].signed_up }
+  }
 }
 
 pub spec fn Roster.has_recorded(self, id: Str, day: Day) -> Bool {
