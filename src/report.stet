@@ -1,7 +1,8 @@
 // Lays out the tables as text.
 import unicode
-import ./cohorts { Cohort, Retention }
+import ./cohorts { Retention }
 import ./comparisons { Comparison }
+import ./figures { Figure }
 import ./mix
 import ./movement { Move, Movement }
 import ./percent { Percent }
@@ -13,7 +14,7 @@ pub fn retention_table(study: Study, max_age: Age) -> Text {
   rows[0].append(ages.map(age => "+{age}"))
   for cohort in study.cohorts {
     var row: List<Text> = [study.label_of(cohort), "{cohort.members.size}"]
-    row.append(ages.filter_map(age => retention_cell(study, cohort, age)))
+    row.append(ages.filter_map(age => figures.retention_at(study, cohort, age)).map(cell))
     rows.push(row)
   }
 
@@ -35,13 +36,12 @@ fn shown_ages(study: Study, max_age: Age) -> List<Age> {
   ages
 }
 
-// A figure for part of a group isn't shown. With its best source hidden, it would look like a drop.
-fn retention_cell(study: Study, cohort: Cohort, age: Age) -> Text? {
-  period = try study.period_at(cohort, age)
-  if not study.coverage.has_finished(period) { return "open" }
-
-  retention = cohorts.retention(cohort.members, period, study.coverage)
-  if retention.observed < cohort.members.size { "outage" } else { rate(retention) }
+fn cell(figure: Figure) -> Text {
+  match figure {
+    :open => "open"
+    :outage => "outage"
+    :rate(retention) => rate(retention)
+  }
 }
 
 table move_heading(move: Move) -> Str {

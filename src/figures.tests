@@ -1,0 +1,32 @@
+import ./coverage { Coverage, Outage }
+import ./customers { Customer }
+import ./helpers { customer, day }
+
+fn january_group() -> List<Customer> {
+  [customer("ads", "2024-01-05"), customer("search", "2024-01-31", ["2024-02-01"])]
+}
+
+fn down_on(date: Str, source: Text?) -> List<Outage> {
+  [Outage { first: day(date), last: day(date), source }]
+}
+
+fn in_february(through: Str, outages: [Outage] = []) -> Figure? {
+  everyone = january_group()
+  study = Study(:month, everyone, Coverage { through: day(through), outages })
+  retention_at(study, study.cohorts[0], 1)
+}
+
+const half = Figure.rate(Retention { active: 1, observed: 2 })
+
+test "a month has no cell until it begins, and no figure until it's over" {
+  expect in_february("2024-01-31") is none
+  expect in_february(each("2024-02-01", "2024-02-28")) == :open
+  expect in_february("2024-02-28", down_on("2024-02-10", none)) == :open
+  expect in_february("2024-02-29") == half
+}
+
+test "a group has no figure if an outage hides any of its members" {
+  expect in_february("2024-02-29", down_on("2024-02-29", "search")) == :outage
+  expect in_february("2024-02-29", down_on("2024-02-29", "referral")) == half
+  expect in_february("2024-02-29", down_on("2024-01-31", none)) == half
+}
