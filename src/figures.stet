@@ -1,5 +1,6 @@
 // Decides where the retention and movement tables show a figure, and what stands in its place.
 import ./cohorts { Cohort, Retention, is_known_absent }
+import ./movement { Move, Movement, all_are_observed, move_of }
 import ./study { Age, Study }
 
 pub type Figure = open | outage | rate(Retention)
@@ -31,4 +32,62 @@ pub fn retention_at(study: Study, cohort: Cohort, age: Age) -> Figure? {
 
   retention = cohorts.retention(cohort.members, period, study.coverage)
   if retention.observed < cohort.members.size { :outage } else { :rate(retention) }
+}
+
+// One row of the movement table. `kept` is how many stayed, out of those who stayed or lapsed.
+pub data Turnover { label: Text, joined: Size, movement: Movement, kept: Figure }
+
+// Returns a row for each period that has begun, except the first.
+pub fn turnovers(study: Study) -> List<Turnover> {
+  claim study.timeline.position_of(study.coverage.through) == result.size
+  claim every at, row in result { row == turnover(study, at + 1) }
+
+  newest = study.timeline.position_of(study.coverage.through) else panic("a study has its last day")
+  List.filled_by(newest, at => turnover(study, at + 1))
+}
+
+fn turnover(study: Study, at: Int) -> Turnover {
+  require 1 <= at < study.timeline.periods.size
+  spec before = study.timeline.periods[at - 1]
+  spec now = study.timeline.periods[at]
+  claim result.label == now.label
+
+  // Everybody in the study is counted, once.
+  claim result.joined == study.customers.count(customer => now.has(customer.signed_up))
+  claim every move: Move {
+    result.movement.count(move)
+      == study.customers.count(customer => move_of(customer, before, now, study.coverage) == move)
+  }
+
+  claim result.movement.total() == study.customers.count(customer => customer.signed_up < now.first)
+
+  // There's a rate exactly when both periods are over, and every earlier customer was tracked on
+  // every day of them. Only those who are known to have left lower it.
+  claim (result.kept is :open) == (now.last > study.coverage.through)
+  claim (result.kept is :rate(_))
+    == (now.last <= study.coverage.through
+      and all_are_observed(study.customers, before, now, study.coverage))
+  claim if result.kept is :rate(rate) {
+    rate.active == result.movement.count(:stayed)
+      and rate.observed - rate.active == result.movement.count(:lapsed)
+  }
+
+  periods = study.timeline.periods
+  period = periods[at]
+  earlier = study.joined_by(period.first - 1)
+  movement = Movement.between(periods[at - 1], period, earlier, study.coverage)
+  prove all_are_observed(earlier, before, now, study.coverage)
+    == all_are_observed(study.customers, before, now, study.coverage)
+  Turnover {
+    label: period.label,
+    joined: study.joined_by(period.last).size - earlier.size,
+    kept: if study.coverage.has_finished(period) { kept(movement) } else { :open },
+    movement,
+  }
+}
+
+fn kept(movement: Movement) -> Figure {
+  if movement.count(:unobserved) > 0 { return :outage }
+  stayed = movement.count(:stayed)
+  :rate(Retention { active: stayed, observed: stayed + movement.count(:lapsed) })
 }

@@ -30,3 +30,17 @@ test "a group has no figure if an outage hides any of its members" {
   expect in_february("2024-02-29", down_on("2024-02-29", "referral")) == half
   expect in_february("2024-02-29", down_on("2024-01-31", none)) == half
 }
+
+fn kept_each_month(through: Str, outages: [Outage] = []) -> List<Figure> {
+  everyone = january_group()
+  turnovers(Study(:month, everyone, Coverage { through: day(through), outages }))
+    .map(row => row.kept)
+}
+
+test "the share that's kept needs both of its months to be fully observed" {
+  all_left = Figure.rate(Retention { active: 0, observed: 1 })
+  expect kept_each_month("2024-01-31").is_empty()
+  expect kept_each_month("2024-04-01") == [half, all_left, :open]
+  expect kept_each_month("2024-04-01", down_on("2024-01-01", "ads")) == [:outage, all_left, :open]
+  expect kept_each_month("2024-04-01", down_on("2024-02-29", "ads")) == [:outage, :outage, :open]
+}

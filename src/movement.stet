@@ -16,7 +16,7 @@ table observed_move(was_active: Bool, is_active: Bool) -> Move {
 
 // Both periods have to be fully observed, even for a customer who was seen in them. Counting just
 // those who were seen would make it look as if nobody left during an outage.
-fn move_of(customer: Customer, before: Period, period: Period, coverage: Coverage) -> Move? {
+pub fn move_of(customer: Customer, before: Period, period: Period, coverage: Coverage) -> Move? {
   claim (result is none) == (customer.signed_up > before.last)
 
   // A move is reported exactly when we know what the customer did in both periods.
@@ -64,6 +64,10 @@ pub type Movement { counts: [Size; 5] }
 
 pub fn Movement.count(self, move: Move) -> Size { @counts[Int(move)] }
 
+pub spec fn Movement.total(self) -> Int {
+  @count(:stayed) + @count(:lapsed) + @count(:returned) + @count(:still_away) + @count(:unobserved)
+}
+
 pub fn Movement.between(
   before: Period,
   period: Period,
@@ -75,11 +79,31 @@ pub fn Movement.between(
       == customers.count(customer => move_of(customer, before, period, coverage) == move)
   }
 
+  claim result.total() == customers.count(customer => customer.signed_up <= before.last)
+  claim (result.count(:unobserved) == 0) == all_are_observed(customers, before, period, coverage)
+
   nearby = coverage.during([before, period])
   var counts: [Size; 5] = [0; 5]
-  for customer in customers {
+  for at, customer in customers {
+    invariant counts[0] + counts[1] + counts[2] + counts[3] + counts[4]
+      == customers[..at].count(other => other.signed_up <= before.last)
+
     if move_of(customer, before, period, nearby) is some(move) { counts[Int(move)] += 1 }
   }
 
   Movement { counts }
+}
+
+// Everybody who had joined by the end of the earlier period was tracked for the whole of both.
+pub spec fn all_are_observed(
+  customers: [Customer],
+  before: Period,
+  period: Period,
+  coverage: Coverage,
+) -> Bool {
+  every customer in customers {
+    if customer.signed_up <= before.last {
+      coverage.observes(before, customer.source) and coverage.observes(period, customer.source)
+    }
+  }
 }

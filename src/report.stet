@@ -4,7 +4,7 @@ import ./cohorts { Retention }
 import ./comparisons { Comparison }
 import ./figures { Figure }
 import ./mix
-import ./movement { Move, Movement }
+import ./movement { Move }
 import ./percent { Percent }
 import ./study { Age, Study }
 
@@ -58,27 +58,15 @@ pub fn movement_table(study: Study) -> Text {
   heading.push("Kept")
 
   var rows: List<List<Text>> = [heading]
-  periods = study.timeline.periods
-  for at in 1..periods.size {
-    period = periods[at]
-    if not study.coverage.has_begun(period) { break }
-    earlier = study.joined_by(period.first - 1)
-    movement = Movement.between(periods[at - 1], period, earlier, study.coverage)
-    joined = study.joined_by(period.last).size - earlier.size
-
-    var row: List<Text> = [period.label, "{joined}"]
-    for move in Move.all { row.push("{movement.count(move)}") }
-    row.push(if study.coverage.has_finished(period) { kept(movement) } else { "open" })
+  for turnover in figures.turnovers(study) {
+    var row: List<Text> = [turnover.label, "{turnover.joined}"]
+    for move in Move.all { row.push("{turnover.movement.count(move)}") }
+    row.push(cell(turnover.kept))
     rows.push(row)
   }
 
   section("Movement: what earlier customers did, compared with the {study.unit} before", rows)
     + "Kept: stayed, out of stayed and lapsed. Unobserved: either {study.unit} is open or had an outage.\n"
-}
-
-fn kept(movement: Movement) -> Text {
-  if movement.count(:unobserved) > 0 { return "outage" }
-  share(movement.count(:stayed), movement.count(:stayed) + movement.count(:lapsed))
 }
 
 // Lists each change, and then the sources behind the newest.
