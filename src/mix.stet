@@ -4,7 +4,9 @@
 //   behavior = the sum over sources of (change in retention) * (average share of the group)
 //   mix      = the sum over sources of (change in share of the group) * (average retention)
 import ./cohorts { Retention }
-import ./percent { Percent }
+import ./percent { Percent, is_nearest }
+
+part proofs/mix
 
 // How one source's customers did in the earlier group and in the later one.
 pub data SourceChange { source: Text, before: Retention, after: Retention }
@@ -21,19 +23,29 @@ const tenth_of_a_point = 2 * scale * scale / 1000
 
 // Returns none if either group has nobody.
 pub fn split(sources: [SourceChange]) -> Split? {
-  claim (result is none)
-    == (sources.sum(each => each.before.observed) == 0
-      or sources.sum(each => each.after.observed) == 0)
+  claim (result is none) == (size_before(sources) == 0 or size_after(sources) == 0)
   claim if result is some(parts) { parts.behavior + parts.mix == parts.after - parts.before }
   claim if result is some(parts) and sources.all(each => behaves_the_same(each)) {
     parts.behavior == 0
+  }
+
+  claim if result is some(parts) {
+    is_nearest(parts.before, sources.sum(each => each.before.active), size_before(sources))
+      and is_nearest(parts.after, sources.sum(each => each.after.active), size_after(sources))
+  }
+
+  claim if result is some(parts) {
+    is_close(parts.behavior, sources.sum(each => behavior_from(each, sources)), sources.size)
+      and is_close(parts.mix, sources.sum(each => mix_from(each, sources)), sources.size)
   }
 
   (before, after) = totals(sources)
   if before.observed == 0 or after.observed == 0 { return none }
 
   var behavior = 0, mix = 0
-  for change in sources {
+  for at, change in sources {
+    invariant behavior == sources[..at].sum(each => behavior_from(each, sources))
+    invariant mix == sources[..at].sum(each => mix_from(each, sources))
     invariant if sources.all(each => behaves_the_same(each)) { behavior == 0 }
 
     share_before = fraction(change.before.observed, before.observed)
@@ -43,7 +55,46 @@ pub fn split(sources: [SourceChange]) -> Split? {
     mix += (share_after - share_before) * (rate_before + rate_after)
   }
 
+  proof parts_add_up(
+    sources,
+    percent.of(before.active, before.observed),
+    percent.of(after.active, after.observed),
+  )
   rounded(before, after, behavior, mix)
+}
+
+spec fn size_before(sources: [SourceChange]) -> Int { sources.sum(each => each.before.observed) }
+
+spec fn size_after(sources: [SourceChange]) -> Int { sources.sum(each => each.after.observed) }
+
+spec fn billionths(part: Int, whole: Int) -> Int {
+  if whole > 0 { part * 1_000_000_000 / whole } else { 0 }
+}
+
+// One source's term in the first formula above, doubled. Shares and rates have nine places.
+spec fn behavior_from(change: SourceChange, sources: [SourceChange]) -> Int {
+  if change.before.observed == 0 or change.after.observed == 0 { return 0 }
+  (rate(change.after) - rate(change.before)) * (
+    billionths(change.before.observed, size_before(sources))
+      + billionths(change.after.observed, size_after(sources))
+  )
+}
+
+// The same for the second formula.
+spec fn mix_from(change: SourceChange, sources: [SourceChange]) -> Int {
+  groups = Int(change.before.observed > 0) + Int(change.after.observed > 0)
+  (
+    billionths(change.after.observed, size_after(sources))
+      - billionths(change.before.observed, size_before(sources))
+  ) * (rate(change.before) + rate(change.after)) * if groups == 1 { 2 } else { 1 }
+}
+
+spec fn rate(retention: Retention) -> Int { billionths(retention.active, retention.observed) }
+
+// Within 0.15 points, and a further 0.0000002 for each source.
+spec fn is_close(shown: Percent, sum: Int, source_count: Int) -> Bool {
+  (shown.units * 2_000_000_000_000_000 - sum).abs()
+    <= 3_000_000_000_000_000 + 4_000_000_000 * source_count
 }
 
 spec fn behaves_the_same(change: SourceChange) -> Bool {
