@@ -25,6 +25,9 @@ const tenth_of_a_point = 2 * scale * scale / 1000
 pub fn split(sources: [SourceChange]) -> Split? {
   claim (result is none) == (size_before(sources) == 0 or size_after(sources) == 0)
   claim if result is some(parts) { parts.behavior + parts.mix == parts.after - parts.before }
+
+  // A change of mix alone is never blamed on behavior, nor a change of behavior alone on the mix.
+  claim if result is some(parts) and has_same_shares(sources) { parts.mix == 0 }
   claim if result is some(parts) and sources.all(each => behaves_the_same(each)) {
     parts.behavior == 0
   }
@@ -60,7 +63,20 @@ pub fn split(sources: [SourceChange]) -> Split? {
     percent.of(before.active, before.observed),
     percent.of(after.active, after.observed),
   )
-  rounded(before, after, behavior, mix)
+
+  // Both sums can come to 0 for a tiny change that tips the rounding, so the shares are compared
+  // exactly.
+  is_same_mix = sources.all(
+    each => i128(each.before.observed) * after.observed
+      == i128(each.after.observed) * before.observed
+  )
+  prove is_same_mix == has_same_shares(sources)
+  proof same_shares(
+    sources,
+    percent.of(before.active, before.observed),
+    percent.of(after.active, after.observed),
+  )
+  rounded(before, after, behavior, mix, is_same_mix)
 }
 
 spec fn size_before(sources: [SourceChange]) -> Int { sources.sum(each => each.before.observed) }
@@ -99,6 +115,12 @@ spec fn is_close(shown: Percent, sum: Int, source_count: Int) -> Bool {
 
 spec fn behaves_the_same(change: SourceChange) -> Bool {
   change.before.active * change.after.observed == change.after.active * change.before.observed
+}
+
+spec fn has_same_shares(sources: [SourceChange]) -> Bool {
+  every each in sources {
+    each.before.observed * size_after(sources) == each.after.observed * size_before(sources)
+  }
 }
 
 // Returns the retention of the earlier group as a whole, and of the later one.
@@ -141,10 +163,17 @@ fn fraction(part: Size, whole: Size) -> Int {
 
 // Rounds the smaller part and gives the rest to the larger, so that the printed figures add up and
 // a part that's zero stays zero.
-fn rounded(before: Retention, after: Retention, behavior: Int, mix: Int) -> Split {
+fn rounded(
+  before: Retention,
+  after: Retention,
+  behavior: Int,
+  mix: Int,
+  is_same_mix: Bool,
+) -> Split {
   from = percent.of(before.active, before.observed)
   to = percent.of(after.active, after.observed)
-  from_mix = if behavior.abs() <= mix.abs() { to - from - points(behavior) } else { points(mix) }
+  is_mix_larger = behavior.abs() <= mix.abs() and not is_same_mix
+  from_mix = if is_mix_larger { to - from - points(behavior) } else { points(mix) }
   Split { before: from, after: to, behavior: to - from - from_mix, mix: from_mix }
 }
 

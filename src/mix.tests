@@ -27,6 +27,14 @@ test "rounding doesn't invent a change of mix" {
     == Split { before: 33.3, after: 66.7, behavior: 33.4, mix: 0 }
 }
 
+// The change is too small for nine places to show, but it tips the rounding.
+test "nor does it in a huge group" {
+  expect split([
+    source((516_516, 1_032_001), (1501, 3000)),
+    source((516_517, 1_032_001), (1502, 3000)),
+  ]) == Split { before: 50.0, after: 50.1, behavior: 0.1, mix: 0 }
+}
+
 test "an empty group can't be compared" {
   expect split([]) is none and split([source((0, 0), (1, 2))]) is none
 }

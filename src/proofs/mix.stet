@@ -1,4 +1,4 @@
-// Why the larger part, which takes what's left after rounding, is still close to its formula.
+// The lemmas behind the claims of `split`.
 part of mix
 
 // Behavior and mix add up to the change that's shown, but for the rounding of its two ends and the
@@ -68,4 +68,45 @@ proof fn weight_is_cut_slightly(part: Retention, size: Int) {
   prove size * share * rate(part) <= part.observed * scale * rate(part)
   prove (size * share + size) * rate(part) >= part.observed * scale * rate(part)
   prove size * rate(part) <= size * scale
+}
+
+// With the same shares, the sum for mix is 0. If behavior is the same too, there's no change at
+// all.
+proof fn same_shares(sources: [SourceChange], from: Percent, to: Percent) {
+  spec before = size_before(sources)
+  spec after = size_after(sources)
+  spec active_before = sources.sum(each => each.before.active)
+  spec active_after = sources.sum(each => each.after.active)
+
+  require before > 0, after > 0
+  require is_nearest(from, active_before, before), is_nearest(to, active_after, after)
+
+  claim if has_same_shares(sources) { sources.sum(each => mix_from(each, sources)) == 0 }
+  claim if has_same_shares(sources) and sources.all(each => behaves_the_same(each)) { from == to }
+
+  if not has_same_shares(sources) { return }
+  prove every each in sources { mix_from(each, sources) == 0 } by {
+    equal_ratios(each.before.observed * scale, before, each.after.observed * scale, after)
+  }
+
+  if not sources.all(each => behaves_the_same(each)) { return }
+  prove every each in sources { after * each.before.active == before * each.after.active } by {
+    same_share_is_active(each, before, after)
+  }
+
+  sum_scaled(sources, after, each => each.before.active, each => after * each.before.active)
+  sum_scaled(sources, before, each => each.after.active, each => after * each.before.active)
+  equal_ratios(2000 * active_before + before, 2 * before, 2000 * active_after + after, 2 * after)
+  prove from.units == (2000 * active_before + before) / (2 * before)
+  prove to.units == (2000 * active_after + after) / (2 * after)
+}
+
+proof fn same_share_is_active(change: SourceChange, before: Int, after: Int) {
+  require before > 0, after > 0, behaves_the_same(change)
+  require change.before.observed * after == change.after.observed * before
+  claim after * change.before.active == before * change.after.active
+
+  prove change.before.observed > 0
+  prove change.before.observed * (after * change.before.active)
+    == change.before.observed * (before * change.after.active)
 }
