@@ -1,8 +1,12 @@
 // Pairs each starting group with an earlier one, and compares them at the same age.
 import ./cohorts { Cohort, Retention }
+import ./coverage { Coverage }
+import ./customers { Customer }
 import ./mix { SourceChange, Split }
 import ./periods { Period }
 import ./study { Age, Study }
+
+part proofs/comparisons
 
 pub data Comparison {
   earlier: Text,
@@ -16,11 +20,26 @@ pub data Comparison {
 data Snapshot { label: Text, by_source: Map<Text, Retention> }
 
 fn Snapshot.new(study: Study, cohort: Cohort, period: Period) -> Snapshot {
+  claim result.label == study.label_of(cohort) and result.shows(cohort, period, study.coverage)
+
+  groups = cohort.members.group_by(member => member.source)
   var by_source = Map<Text, Retention>()
-  for source, members in cohort.members.group_by(member => member.source) {
-    by_source[source] = cohorts.retention(members, period, study.coverage)
+  for source, members in groups {
+    invariant every other: Text {
+      by_source.has(other) == (groups.has(other) and not _rest.has(other))
+    }
+
+    invariant every other, retention in by_source {
+      is_entry_of(retention, other, cohort, period, study.coverage)
+    }
+
+    retention = cohorts.retention(members, period, study.coverage)
+    prove members == cohort.members.filter(member => member.source == source)
+    proof one_source(retention, members, source, cohort, period, study.coverage)
+    by_source[source] = retention
   }
 
+  prove every source: Text { groups.has(source) == has_source(cohort, source) }
   Snapshot { label: study.label_of(cohort), by_source }
 }
 
@@ -32,12 +51,25 @@ fn Snapshot.retention_of(self, source: Str) -> Retention {
 
 // Compares each group with the latest earlier one that it can be compared with, oldest first.
 pub fn at_age(study: Study, age: Age) -> List<Comparison> {
+  claim every comparison in result { comparison.is_fair(study, age) }
+
   var snapshots = List<Snapshot>(), found = List<Comparison>()
-  for cohort in study.cohorts {
+  for at, cohort in study.cohorts {
+    invariant snapshots.size == at
+    invariant every index, snapshot in snapshots {
+      snapshot.is_of(study.cohorts[index], study, age)
+    }
+
+    invariant every comparison in found { comparison.is_fair(study, age) }
+
     period = study.period_at(cohort, age) else break
     later = Snapshot(study, cohort, period)
-    for earlier in reverse snapshots {
-      found.push(compare(earlier, later) else continue)
+    for index, earlier in reverse snapshots {
+      invariant every comparison in found { comparison.is_fair(study, age) }
+
+      comparison = compare(earlier, later) else continue
+      proof fairness(comparison, earlier, later, index, at, study, age)
+      found.push(comparison)
       break
     }
 
@@ -50,14 +82,26 @@ pub fn at_age(study: Study, age: Age) -> List<Comparison> {
 // A source that's hidden in one group is left out of both. Otherwise its outage would look like a
 // change of mix. Returns none if that leaves either group with nobody.
 fn compare(earlier: Snapshot, later: Snapshot) -> Comparison? {
-  names = Set.of(earlier.by_source.keys() + later.by_source.keys()).keys().sorted()
-  sources = names
-    .filter(source => not earlier.hides(source) and not later.hides(source))
-    .map(source => SourceChange {
-      source,
-      before: earlier.retention_of(source),
-      after: later.retention_of(source),
-    })
+  claim if result is some(found) { found.is_between(earlier, later) }
+
+  names = sources_of(earlier, later)
+  seen = names.filter(source => not earlier.hides(source) and not later.hides(source))
+  sources = seen.map(source => SourceChange {
+    source,
+    before: earlier.retention_of(source),
+    after: later.retention_of(source),
+  })
+
+  prove seen.all_distinct(source => source)
+  prove every source: Text {
+    seen.has(source)
+      == (names.has(source) and not earlier.hides(source) and not later.hides(source))
+  }
+
+  prove every at, source in seen { sources[at].source == source }
+  prove every source: Text {
+    sources.any(change => change.source == source) == seen.has(source)
+  }
 
   Comparison {
     earlier: earlier.label,
@@ -66,4 +110,59 @@ fn compare(earlier: Snapshot, later: Snapshot) -> Comparison? {
     split: try mix.split(sources),
     sources,
   }
+}
+
+fn sources_of(earlier: Snapshot, later: Snapshot) -> List<Text> {
+  claim result.all_distinct(source => source)
+  claim every source: Text {
+    result.has(source) == (earlier.by_source.has(source) or later.by_source.has(source))
+  }
+
+  Set.of(earlier.by_source.keys() + later.by_source.keys()).keys().sorted()
+}
+
+// It sets one of the study's groups beside a later one, at the same age.
+pub spec fn Comparison.is_fair(self, study: Study, age: Age) -> Bool {
+  any later in 0..study.cohorts.size {
+    any earlier in 0..later {
+      @compares(study.cohorts[earlier], study.cohorts[later], study, age)
+    }
+  }
+}
+
+// Each source is listed once, with all of its members, unless it's hidden in either group.
+spec fn Comparison.compares(self, earlier: Cohort, later: Cohort, study: Study, age: Age) -> Bool {
+  periods = study.timeline.periods
+  before = periods.get(earlier.start + age) else return false
+  after = periods.get(later.start + age) else return false
+  periods.get(earlier.start)?.label == @earlier
+    and periods.get(later.start)?.label == @later
+    and mix.split(@sources) == @split
+    and @sources.all_distinct(change => change.source)
+    and (every change in @sources {
+      is_retention_of(change.before, change.source, earlier, before)
+        and is_retention_of(change.after, change.source, later, after)
+    })
+    and every source: Text {
+      @sources.any(change => change.source == source)
+        == ((has_source(earlier, source) or has_source(later, source))
+          and not is_hidden(source, earlier, before, study.coverage)
+          and not is_hidden(source, later, after, study.coverage))
+    }
+}
+
+spec fn has_source(cohort: Cohort, source: Str) -> Bool {
+  cohort.members.any(member => member.source == source)
+}
+
+// The group has members from this source, and they weren't tracked for the whole of the period.
+spec fn is_hidden(source: Str, cohort: Cohort, period: Period, coverage: Coverage) -> Bool {
+  has_source(cohort, source) and not coverage.observes(period, source)
+}
+
+// It counts each of the group's members from this source, once.
+spec fn is_retention_of(retention: Retention, source: Str, cohort: Cohort, period: Period) -> Bool {
+  retention.observed == cohort.members.count(member => member.source == source)
+    and retention.active
+      == cohort.members.count(member => member.source == source and member.is_active_in(period))
 }
