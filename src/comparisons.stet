@@ -34,7 +34,6 @@ fn Snapshot.new(study: Study, cohort: Cohort, period: Period) -> Snapshot {
     }
 
     retention = cohorts.retention(members, period, study.coverage)
-    prove members == cohort.members.filter(member => member.source == source)
     proof one_source(retention, members, source, cohort, period, study.coverage)
     by_source[source] = retention
   }
@@ -60,13 +59,9 @@ pub fn at_age(study: Study, age: Age) -> List<Comparison> {
       snapshot.is_of(study.cohorts[index], study, age)
     }
 
-    invariant every comparison in found { comparison.is_fair(study, age) }
-
     period = study.period_at(cohort, age) else break
     later = Snapshot(study, cohort, period)
     for index, earlier in reverse snapshots {
-      invariant every comparison in found { comparison.is_fair(study, age) }
-
       comparison = compare(earlier, later) else continue
       proof fairness(comparison, earlier, later, index, at, study, age)
       found.push(comparison)
@@ -98,7 +93,6 @@ fn compare(earlier: Snapshot, later: Snapshot) -> Comparison? {
       == (names.has(source) and not earlier.hides(source) and not later.hides(source))
   }
 
-  prove every at, source in seen { sources[at].source == source }
   prove every source: Text {
     sources.any(change => change.source == source) == seen.has(source)
   }

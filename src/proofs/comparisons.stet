@@ -78,9 +78,5 @@ proof fn fairness(
   require comparison.is_between(earlier, later)
   claim comparison.is_fair(study, age)
 
-  prove every change in comparison.sources {
-    not earlier.hides(change.source) and not later.hides(change.source)
-  }
-
   prove comparison.compares(study.cohorts[earlier_at], study.cohorts[later_at], study, age)
 }

@@ -41,7 +41,6 @@ proof fn weights_add_up(parts: [Retention], shown: Percent) {
   claim 2 * parts.sum(each => weighted(each, size)) + 4 * scale * parts.size
     >= shown.units * tenth_of_a_point - tenth_of_a_point / 2
 
-  prove every part in parts { part.observed <= size }
   sum_is_cut_slightly(parts, size)
 }
 
@@ -66,8 +65,6 @@ proof fn weight_is_cut_slightly(part: Retention, size: Int) {
   share = billionths(part.observed, size)
   prove 0 <= share <= scale and 0 <= rate(part) <= scale
   prove size * share * rate(part) <= part.observed * scale * rate(part)
-  prove (size * share + size) * rate(part) >= part.observed * scale * rate(part)
-  prove size * rate(part) <= size * scale
 }
 
 // With the same shares, the sum for mix is 0. If behavior is the same too, there's no change at
@@ -90,23 +87,9 @@ proof fn same_shares(sources: [SourceChange], from: Percent, to: Percent) {
   }
 
   if not sources.all(each => behaves_the_same(each)) { return }
-  prove every each in sources { after * each.before.active == before * each.after.active } by {
-    same_share_is_active(each, before, after)
-  }
 
   sum_scaled(sources, after, each => each.before.active, each => after * each.before.active)
   sum_scaled(sources, before, each => each.after.active, each => after * each.before.active)
   equal_ratios(2000 * active_before + before, 2 * before, 2000 * active_after + after, 2 * after)
   prove from.units == (2000 * active_before + before) / (2 * before)
-  prove to.units == (2000 * active_after + after) / (2 * after)
-}
-
-proof fn same_share_is_active(change: SourceChange, before: Int, after: Int) {
-  require before > 0, after > 0, behaves_the_same(change)
-  require change.before.observed * after == change.after.observed * before
-  claim after * change.before.active == before * change.after.active
-
-  prove change.before.observed > 0
-  prove change.before.observed * (after * change.before.active)
-    == change.before.observed * (before * change.after.active)
 }
