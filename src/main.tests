@@ -145,14 +145,17 @@ test "a reader that goes away ends the tool with 141" with scenarios {
   })
 }
 
-fn printed_for(world: World, visits: [Visit], unit: Unit, age: Age = 1) -> Text {
+fn run_on(world: World, visits: [Visit], options: Str) -> CommandResult {
   write_file("s", world.sign_ups_csv())
   write_file("a", model.activity_csv(visits))
   write_file("o", world.outages_csv())
-  options = "--through {world.through()} --by {unit} --periods 99 --age {age}"
-  outcome = run_command("s a --outages o {options}")
+  outcome = run_command("s a --outages o --through {world.through()} {options}")
   expect outcome.exit_code == if world.has_outage_of_unknown_source() { 1 } else { 0 }
-  outcome.stdout
+  outcome
+}
+
+fn printed_for(world: World, visits: [Visit], unit: Unit) -> Text {
+  run_on(world, visits, "--by {unit} --periods 99").stdout
 }
 
 // Returns the lines, with one space between their cells.
@@ -180,8 +183,9 @@ fn expect_changes(sections: [Str], changes: [Change]) {
   expect sources[2..] == newest.source_rows()
 }
 
-fn expect_as_modeled(world: World, unit: Unit, age: Age) {
-  printed = printed_for(world, world.visits, unit, age)
+fn expect_as_modeled(world: World, unit: Unit, age: Age, periods: Age = 99) {
+  outcome = run_on(world, world.visits, "--by {unit} --age {age} --periods {periods}")
+  printed = outcome.stdout
   if world.has_outage_of_unknown_source() {
     expect printed == ""
     return
@@ -189,9 +193,14 @@ fn expect_as_modeled(world: World, unit: Unit, age: Age) {
 
   is_weekly = unit == :week
   sections = printed.split_text("\n\n").list()
-  expect rows_of(sections[0]) == world.retention_rows(is_weekly)
+  rows = world.retention_rows(is_weekly, periods)
+  expect rows_of(sections[0]) == rows
+  ages = rows.first().map(oldest => oldest.words().count() - 2) else 0
+  expect lines_of(sections[0])[1]
+    == "Group Customers" + List.filled_by(ages, at => " +{at + 1}").join("")
   expect rows_of(sections[1]) == world.movement_rows(is_weekly)
   expect_changes(sections[2..], world.changes(is_weekly, age))
+  expect outcome.stderr == world.warnings(is_weekly)
 }
 
 type SmallAge = Int where 1 <= it <= 4
@@ -204,7 +213,9 @@ test "a crowd's tables match the model at each age" (seed: Int) with scenarios {
   world = World.crowded(seed)
   with_tool(() => {
     for age in 1..=2 { expect_as_modeled(world, :month, age) }
-    for age in [1, 2, 5] { expect_as_modeled(world, :week, age) }
+    expect_as_modeled(world, :week, age: 1)
+    expect_as_modeled(world, :week, age: 2, periods: 7)
+    expect_as_modeled(world, :week, age: 5, periods: 3)
   })
 }
 
@@ -216,5 +227,17 @@ test "neither duplicates nor activity that tracking missed change the report" (
     printed = printed_for(world, world.visits, unit)
     expect printed_for(world, world.visits.reversed() + world.visits, unit) == printed
     expect printed_for(world, world.tracked_visits(), unit) == printed
+  })
+}
+
+test "repeated sign-ups, their order and activity from before them change no figure" (
+  world: World,
+  unit: Unit,
+) with scenarios {
+  shuffled = World { ..world, sign_ups: world.sign_ups.reversed() + world.sign_ups }
+  with_tool(() => {
+    printed = printed_for(world, world.visits, unit)
+    expect printed_for(shuffled, world.visits, unit) == printed
+    expect printed_for(world, world.visits_since_sign_up(), unit) == printed
   })
 }

@@ -72,6 +72,11 @@ fn World.was_tracked(self, day: Int, source: Source) -> Bool {
   })
 }
 
+// The visits that are dated on or after their customer's sign-up.
+pub fn World.visits_since_sign_up(self) -> List<Visit> {
+  @visits.filter(visit => @first_sign_up(visit.name) is some(who) and visit.day >= who.day)
+}
+
 // The visits that real tracking would have recorded.
 pub fn World.tracked_visits(self) -> List<Visit> {
   @visits.filter(
@@ -121,7 +126,7 @@ fn percentage(amount: Int) -> Text { "{amount / 10}.{amount % 10}%" }
 fn figure(part: Int, whole: Int) -> Text { percentage(tenths(part, whole)) }
 
 // Rows have one space between their cells.
-pub fn World.retention_rows(self, is_weekly: Bool) -> List<Text> {
+pub fn World.retention_rows(self, is_weekly: Bool, max_age: Int) -> List<Text> {
   all = spans(is_weekly)
   var rows = List<Text>()
   for at, start in all {
@@ -129,7 +134,7 @@ pub fn World.retention_rows(self, is_weekly: Bool) -> List<Text> {
     if group.is_empty() { continue }
 
     var cells: List<Text> = [start.label, "{group.size}"]
-    for span in all[at + 1..].filter(each => @has_begun(each)) {
+    for span in all[at + 1..].first_items(max_age).filter(each => @has_begun(each)) {
       seen = group.filter(who => @sees(who, span))
       active = seen.count(who => @is_active(who, span))
       cells.push(
@@ -182,6 +187,39 @@ pub fn World.movement_rows(self, is_weekly: Bool) -> List<Text> {
   }
 
   rows
+}
+
+pub fn World.warnings(self, is_weekly: Bool) -> Text {
+  var lines = List<Text>()
+  known = @visits.filter(visit => @first_sign_up(visit.name) is not none)
+  strangers = Set.of(@visits.filter(visit => not known.has(visit)).map(visit => visit.name))
+  if not strangers.is_empty() {
+    lines.push("ids that have activity but no sign-up are left out: {strangers.size} of them")
+  }
+
+  if known.map(visit => date(visit.day)).max() is some(last) and last < @through() {
+    lines.push("the last activity is on {last}, so check --through")
+  }
+
+  silent = spans(is_weekly).filter(span => @is_silent(span))
+  if silent.last() is some(latest) {
+    units = if is_weekly { "weeks" } else { "months" }
+    lines.push(
+      "{units} with no activity and no listed outage: {silent.size}, the latest being {latest.label}"
+    )
+  }
+
+  lines.map(line => "retention: warning: {line}\n").join("")
+}
+
+fn World.is_silent(self, span: Span) -> Bool {
+  has_visit = @visits.any(visit => {
+    span.days.has(visit.day)
+      and @first_sign_up(visit.name) is some(who)
+      and span.days.any(day => who.day <= day)
+  })
+
+  not has_visit and @people().any(who => who.day < span.days[0] and @sees(who, span))
 }
 
 // The members of a starting group, and the period in which they're compared.
