@@ -45,7 +45,7 @@ fn warn(warning: LogLine?) {
   if warning is some(message) { Log.line("retention: warning: {message}") }
 }
 
-fn run(options: Options) {
+fn run(options: Options, today: time.Date) {
   var roster = reading(options.sign_ups, path => input.read_sign_ups(path))
   var coverage = Coverage { through: options.through.day_number() }
   if options.outages is some(file) {
@@ -56,7 +56,7 @@ fn run(options: Options) {
 
   customers = roster.in_sign_up_order()
   warn(warnings.unknown_customers(roster))
-  warn(warnings.early_end(customers, coverage))
+  warn(warnings.early_end(customers, coverage, today))
 
   var sections = List<Text>()
   for unit in Unit.all {
@@ -78,10 +78,11 @@ fn run(options: Options) {
 
 fn main() -> u8 {
   options = cli.read<Options>("retention") catch e { return cli.report(e) }
-  if options.through >= time.date(Clock.now()) {
+  today = time.date(Clock.now())
+  if options.through >= today {
     return cli.report(cli.invalid("retention", "--through must be a day that's over, in UTC"))
   }
 
-  run(options) catch failure { return io.report(1, "retention: {failure.message}") }
+  run(options, today) catch failure { return io.report(1, "retention: {failure.message}") }
   0
 }

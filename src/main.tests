@@ -101,6 +101,16 @@ test "signs of missing activity are pointed out" with scenarios {
   })
 }
 
+test "a record that's dated in the future doesn't hide a stale export" with scenarios {
+  tomorrow = time.date(Clock.now() + 24h)
+  stray = each("{tomorrow}", "9999-12-31")
+  with_tool(() => {
+    write_file("a", "{activity}\ncy,{stray}\n")
+    expect run_command("s a --through 2021-03-31 --by month").stderr
+      == "retention: warning: the last activity is on 2021-03-10, so check --through\n"
+  })
+}
+
 test "--through is required, and has to be a day that's over" with scenarios {
   with_tool(() => {
     today = time.date(Clock.now())

@@ -11,8 +11,11 @@ pub fn unknown_customers(roster: Roster) -> LogLine? {
   "ids that have activity but no sign-up are left out: {roster.unknown_ids.size} of them"
 }
 
-pub fn early_end(customers: [Customer], coverage: Coverage) -> LogLine? {
-  last = try customers.filter_map(customer => customer.active_days.last()).max()
+// A record from after today is a placeholder or a slip, and doesn't show how far the export goes.
+pub fn early_end(customers: [Customer], coverage: Coverage, today: time.Date) -> LogLine? {
+  limit = today.day_number()
+  last =
+    try customers.filter_map(customer => customer.active_days.last_where(day => day <= limit)).max()
   if last >= coverage.through { return none }
   "the last activity is on {time.Date.from_day_number(last)}, so check --through"
 }
