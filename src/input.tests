@@ -64,6 +64,13 @@ test "an outage's source is optional" {
   ) == [Outage { first, last }, Outage { first, last, source: "ads" }]
 }
 
+test "an outage covers the whole UTC days of its start and its end" {
+  roster = just_ann()
+  times = file("start,end\n2024-02-01T00:30:00+01:00,2024-03-01T00:00:00Z")
+  expect read_outages(times, roster)
+    == [Outage { first: day("2024-01-31"), last: day("2024-03-01") }]
+}
+
 test "an outage that would hide nobody is refused" {
   roster = just_ann()
   expect read_outages(file("start,end\n2024-02-03,2024-02-01"), roster) fails BadInput {

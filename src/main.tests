@@ -1,6 +1,7 @@
 // These tests run the real main, and the real Python, on a simulated machine.
-import server/scenarios { CommandResult, run_command, start_command, write_file }
+import server/scenarios { CommandResult, read_file, run_command, start_command, write_file }
 import ./model { Change, Visit, World }
+import ./periods { Calendar }
 
 const sign_ups = """
   customer,date,source
@@ -130,6 +131,35 @@ test "a file that's missing or wrong is named, and nothing is printed" with scen
     expect run_command("a s --through 2021-03-10") == CommandResult {
       exit_code: 1,
       stderr: "retention: a: line 1: there's no column named source\n",
+    }
+  })
+}
+
+test "a bad row stops the run, and the message says what's wrong" with scenarios {
+  (name, row, problem) = each(
+    ("s", " ,2021-01-05,ads", "line 6: customer is blank"),
+    ("a", "ann,2021-02-29", `line 7: "date" must be like 2021-01-31 or 2021-01-31T09:30:00Z`),
+    ("o", "2021-01-06,2021-01-05,", "line 3: the outage ends before it starts"),
+    (
+      "o",
+      "2021-01-05,2021-01-06,Ads",
+      "line 3: no customer's first sign-up is from the source Ads",
+    ),
+  )
+  with_tool(() => {
+    valid = read_file(name) else panic("the tool starts with all three files")
+    write_file(name, "{valid.trim()}\n{row}\n")
+    expect run_command(monthly)
+      == CommandResult { exit_code: 1, stderr: "retention: {name}: {problem}\n" }
+  })
+}
+
+test "no table is printed from a broken calendar" with scenarios {
+  Calendar.periods_between.answer_next([])
+  with_tool(() => {
+    expect run_command(monthly) == CommandResult {
+      exit_code: 1,
+      stderr: "retention: Python's calendar gave periods that don't fit together\n",
     }
   })
 }

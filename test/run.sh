@@ -26,5 +26,10 @@ expect_text out '2020-W53          2  50.0%  open'
 expect_exit 1 "$PROGRAM" signups missing --through 2021-01-12
 expect_text err 'no such file or folder'
 
+if [ -c /dev/full ]; then
+  expect_exit 1 sh -c '"$PROGRAM" signups activity --through 2021-01-12 > /dev/full'
+  expect_text err 'the output is incomplete'
+fi
+
 expect_exit 0 "$PROGRAM" --help
 expect_text out usage
