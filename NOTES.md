@@ -13,7 +13,7 @@
 3. Each customer belongs to exactly one starting group.
 4. A customer counts at most once in a period, and duplicate activity records change nothing.
 5. Each day is in exactly one week and one month, across New Year too.
-6. Behavior and mix add up to the change that's shown, and a different mix of sources alone is never blamed on behavior.
+6. Behavior and mix add up to the change that's shown. A different mix of sources alone is never blamed on behavior, and changed behavior alone is never blamed on the mix.
 
 ## Other rules
 - A customer with several sign-ups keeps the earliest. On the same day, the source that sorts first wins.

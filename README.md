@@ -64,15 +64,20 @@ Each file is CSV with a header, and other columns are ignored. A date is `2021-0
 The tool takes `--through` and the outages at their word. It warns if activity stops early, if an observed period has none, or if an id has no sign-up.
 
 ## How sure it is
-**Proved,** of the functions that group, count and split:
-- A customer counts as absent or lapsed only if every day of the period was over and tracked, and they did nothing in it.
-- A customer stays, lapses, returns or is still away exactly when both periods were fully observed and show that.
-- Each customer is in exactly one starting group, that of their sign-up, and counts at most once in a period.
-- Recording the same activity again changes nothing.
-- Behavior and mix add up to the change, after rounding. If no source's retention changed, behavior is 0.
+**Proved,** from the rows that were read to the numbers that go into the tables:
+- A customer keeps their earliest sign-up, and a sign-up changes nobody else. A record of activity adds just that day to just that customer, and recording it again changes nothing.
+- Sorting and grouping lose nobody and double nobody. Each customer is in exactly one starting group, that of their sign-up, and counts at most once in a period.
+- A retention cell is about the period that many places after the group's own. It has a figure exactly when every member was tracked on every day of it, and is `open` exactly when it has begun and isn't over. Only those who did nothing in it lower the figure.
+- A movement row counts each earlier customer once. They stay, lapse, return or are still away exactly when both periods were fully observed and show that. `Kept` is `open` or `outage` exactly when the period isn't over or somebody was unobserved.
+- A comparison sets a group beside an earlier one at the same age. A source that's hidden in either is left out of both, and every other member is counted once. Which groups are paired, and that none is skipped, is only tested.
+- Behavior and mix add up to the change that's shown. If no source's retention changed, behavior is 0, and if no source's share changed, mix is 0.
+- Each is within 0.15 points of Kitagawa's formula, taken with shares and rates to nine places, plus 0.0000002 points for each source.
+- A percentage is rounded to the nearest tenth.
 
-**Checked on every run:** Python's periods have no gap or overlap, and cover every sign-up.
+The proofs are about calls that return, so they don't rule out a crash.
 
-**Only tested:** that those periods are the real weeks and months, reading the files, choosing which customers and periods to count and which groups to compare, the sizes of behavior and mix, the percentages, the warnings and the printing. The printed retention and movement tables are compared with a slow model.
+**Checked on every run:** Python's periods have no gap or overlap, and reach every sign-up and `--through`. It's proved that periods which pass have each of those days exactly once.
+
+**Only tested:** that those periods are the real weeks and months, reading the files and the options and handing them to the proved code, the pairing of groups, the `*` mark, which part takes the rounding, the warnings, and putting the numbers in their rows and columns. All four printed tables and the warnings are compared with a slow model (src/model.tests), on generated data and at ages 1 to 5.
 
 A million customers with three million records over eight months take about 4 seconds and 350 MB. The time grows with customers times weeks.
