@@ -124,6 +124,21 @@ test "--through is required, and has to be a day that's over" with scenarios {
   })
 }
 
+test "an option that's given twice is refused, so that neither value is dropped" with scenarios {
+  (name, value) = each(
+    ("--outages", "more"),
+    ("--through", "2021-02-28"),
+    ("--by", "week"),
+    ("--periods", "3"),
+    ("--age", "2"),
+  )
+  with_tool(() => {
+    write_file("more", "start,end\n2020-12-05,2020-12-06\n")
+    expect run_command("{monthly} --periods 2 --age 1 {name} {value}")
+      == CommandResult { exit_code: 2, stderr: "retention: {name} was given twice (see --help)\n" }
+  })
+}
+
 test "a file that's missing or wrong is named, and nothing is printed" with scenarios {
   with_tool(() => {
     expect run_command("s x --through 2021-03-10")
