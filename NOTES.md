@@ -28,4 +28,5 @@
 - A group that can't be compared with the one before it is compared with the latest that it can be.
 - A source that's in only one of two groups counts wholly as mix.
 - Of behavior and mix, the smaller is rounded and the larger takes the rest, so it may be off by 0.15 points.
+- An option that's given twice is refused, so all outages go in one file.
 - The exit code is 1 for a bad file or lost output, and 2 for a bad command line. Warnings leave it 0.

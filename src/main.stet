@@ -77,7 +77,8 @@ fn run(options: Options, today: time.Date) {
 }
 
 fn main() -> u8 {
-  options = cli.read<Options>("retention") catch e { return cli.report(e) }
+  // Otherwise a second --outages would replace the first, whose outages would then look like drops.
+  options = cli.read<Options>("retention", reject_repeats: true) catch e { return cli.report(e) }
   today = time.date(Clock.now())
   if options.through >= today {
     return cli.report(cli.invalid("retention", "--through must be a day that's over, in UTC"))
