@@ -102,9 +102,9 @@ test "signs of missing activity are pointed out" with scenarios {
   })
 }
 
-test "a record that's dated in the future doesn't hide a stale export" with scenarios {
+test "a stray record after --through doesn't hide a stale export" with scenarios {
   tomorrow = time.date(Clock.now() + 24h)
-  stray = each("{tomorrow}", "9999-12-31")
+  stray = each("2021-04-01", "2022-03-01", "{tomorrow}", "9999-12-31")
   with_tool(() => {
     write_file("a", "{activity}\ncy,{stray}\n")
     expect run_command("s a --through 2021-03-31 --by month").stderr
