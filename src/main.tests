@@ -285,6 +285,16 @@ test "neither duplicates nor activity that tracking missed change the report" (
   })
 }
 
+test "a customer's activity after --through changes no table and no warning" (
+  world: World,
+  unit: Unit,
+) with scenarios {
+  with_tool(() => {
+    expect run_on(world, world.visits, "--by {unit}")
+      == run_on(world, world.without_late_visits(), "--by {unit}")
+  })
+}
+
 test "repeated sign-ups, their order and activity from before them change no figure" (
   world: World,
   unit: Unit,

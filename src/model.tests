@@ -84,6 +84,11 @@ pub fn World.tracked_visits(self) -> List<Visit> {
   )
 }
 
+// Leaves out the customers' visits after --through. A stranger's are reported at any date.
+pub fn World.without_late_visits(self) -> List<Visit> {
+  @visits.filter(visit => date(visit.day) <= @through() or @first_sign_up(visit.name) is none)
+}
+
 data Span { label: Text, days: List<Int> }
 
 fn spans(is_weekly: Bool) -> List<Span> {

@@ -13,6 +13,11 @@ pub fn unknown_customers(roster: Roster) -> LogLine? {
 
 // A record from after today is a placeholder or a slip, and doesn't show how far the export goes.
 pub fn early_end(customers: [Customer], coverage: Coverage, today: time.Date) -> LogLine? {
+  // If there's any activity to count, only a record on the last day itself holds the warning back.
+  claim (result is not none)
+    == (customers.any(customer => customer.active_days.any(day => day <= coverage.through))
+      and not customers.any(customer => customer.active_days.has(coverage.through)))
+
   limit = today.day_number()
   last =
     try customers.filter_map(customer => customer.active_days.last_where(day => day <= limit)).max()
