@@ -18,7 +18,7 @@
 ## Other rules
 - A customer with several sign-ups keeps the earliest. On the same day, the source that sorts first wins.
 - Activity before a customer's sign-up changes no figure.
-- Activity that's dated after today doesn't hold back the warning that activity stops early.
+- The warning that activity stops early comes when there's activity before the `--through` day and none on it, whatever comes after. So a quiet last day sets it off too.
 - A sign-up after `--through` still joins its starting group, and is counted as new if its period has begun.
 - Sign-ups are taken to be complete even during an outage.
 - An outage covers the whole UTC days of its start and its end, even if it ends at midnight.

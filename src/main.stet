@@ -45,7 +45,7 @@ fn warn(warning: LogLine?) {
   if warning is some(message) { Log.line("retention: warning: {message}") }
 }
 
-fn run(options: Options, today: time.Date) {
+fn run(options: Options) {
   var roster = reading(options.sign_ups, path => input.read_sign_ups(path))
   var coverage = Coverage { through: options.through.day_number() }
   if options.outages is some(file) {
@@ -56,7 +56,7 @@ fn run(options: Options, today: time.Date) {
 
   customers = roster.in_sign_up_order()
   warn(warnings.unknown_customers(roster))
-  warn(warnings.early_end(customers, coverage, today))
+  warn(warnings.early_end(customers, coverage))
 
   var sections = List<Text>()
   for unit in Unit.all {
@@ -79,11 +79,10 @@ fn run(options: Options, today: time.Date) {
 fn main() -> u8 {
   // Otherwise a second --outages would replace the first, whose outages would then look like drops.
   options = cli.read<Options>("retention", reject_repeats: true) catch e { return cli.report(e) }
-  today = time.date(Clock.now())
-  if options.through >= today {
+  if options.through >= time.date(Clock.now()) {
     return cli.report(cli.invalid("retention", "--through must be a day that's over, in UTC"))
   }
 
-  run(options, today) catch failure { return io.report(1, "retention: {failure.message}") }
+  run(options) catch failure { return io.report(1, "retention: {failure.message}") }
   0
 }

@@ -93,7 +93,7 @@ test "signs of missing activity are pointed out" with scenarios {
     write_file("a", "customer,date\nann,2020-12-01\nANN,2021-01-01\nANN,2021-02-01\n")
     expect run_command(monthly).stderr.lines() == [
       "retention: warning: ids that have activity but no sign-up are left out: 1 of them",
-      "retention: warning: the last activity is on 2020-12-01, so check --through",
+      "retention: warning: the last activity that counts is on 2020-12-01, so check --through",
       "retention: warning: months with no activity and no listed outage: 2, the latest being 2021-02",
     ]
 
@@ -108,7 +108,7 @@ test "a stray record after --through doesn't hide a stale export" with scenarios
   with_tool(() => {
     write_file("a", "{activity}\ncy,{stray}\n")
     expect run_command("s a --through 2021-03-31 --by month").stderr
-      == "retention: warning: the last activity is on 2021-03-10, so check --through\n"
+      == "retention: warning: the last activity that counts is on 2021-03-10, so check --through\n"
   })
 }
 

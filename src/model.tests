@@ -202,8 +202,9 @@ pub fn World.warnings(self, is_weekly: Bool) -> Text {
     lines.push("ids that have activity but no sign-up are left out: {strangers.size} of them")
   }
 
-  if known.map(visit => date(visit.day)).max() is some(last) and last < @through() {
-    lines.push("the last activity is on {last}, so check --through")
+  counted = known.map(visit => date(visit.day)).filter(day => day <= @through())
+  if counted.max() is some(last) and last < @through() {
+    lines.push("the last activity that counts is on {last}, so check --through")
   }
 
   silent = spans(is_weekly).filter(span => @is_silent(span))

@@ -11,18 +11,20 @@ pub fn unknown_customers(roster: Roster) -> LogLine? {
   "ids that have activity but no sign-up are left out: {roster.unknown_ids.size} of them"
 }
 
-// A record from after today is a placeholder or a slip, and doesn't show how far the export goes.
-pub fn early_end(customers: [Customer], coverage: Coverage, today: time.Date) -> LogLine? {
+// A record from after `through` may be a placeholder or a slip, so it doesn't show that the export
+// reaches that day.
+pub fn early_end(customers: [Customer], coverage: Coverage) -> LogLine? {
   // If there's any activity to count, only a record on the last day itself holds the warning back.
   claim (result is not none)
     == (customers.any(customer => customer.active_days.any(day => day <= coverage.through))
       and not customers.any(customer => customer.active_days.has(coverage.through)))
 
-  limit = today.day_number()
-  last =
-    try customers.filter_map(customer => customer.active_days.last_where(day => day <= limit)).max()
-  if last >= coverage.through { return none }
-  "the last activity is on {time.Date.from_day_number(last)}, so check --through"
+  through = coverage.through
+  last = try customers
+    .filter_map(customer => customer.active_days.last_where(day => day <= through))
+    .max()
+  if last == through { return none }
+  "the last activity that counts is on {time.Date.from_day_number(last)}, so check --through"
 }
 
 pub fn silent_periods(study: Study) -> LogLine? {
