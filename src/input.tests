@@ -24,6 +24,17 @@ test "columns are found by name, and cells are trimmed" {
   expect roster.by_id["bob"] == customer("(none)", "2024-01-06")
 }
 
+test "a space of any kind around a cell makes no new customer or source" {
+  space = each("\t", "\u{a0}", "\u{2009}", "\u{202f}", "\u{3000}")
+  var roster = read_sign_ups(
+    file("customer,date,source\nann,2024-01-05,ads{space}\n{space}ann,2024-02-05,search\n")
+  )
+  read_activity(file("customer,date\nann{space},2024-03-01\n"), edit roster)
+  expect roster.by_id.values() == [customer("ads", "2024-01-05", ["2024-03-01"])]
+  expect read_outages(file("start,end,source\n2024-02-01,2024-02-01,{space}ads"), roster)
+    == [Outage { first: day("2024-02-01"), last: day("2024-02-01"), source: "ads" }]
+}
+
 fn with_third_line(row: Str) -> Roster {
   read_sign_ups(file("customer,date,source\nann,2024-01-05,ads\n{row}\n"))
 }
