@@ -2,6 +2,7 @@
 import csv
 import io
 import time
+import unicode
 import ./coverage { Outage }
 import ./customers { Roster }
 import ./periods { Day }
@@ -86,7 +87,7 @@ fn check_header(names: [Text], columns: [Str]) {
 
 // Returns none if the cell is blank or there's no such column.
 fn cell(row: csv.LineReader, column: Str) -> Str? {
-  text = (try row.get(column)).trim()
+  text = unicode.trim(try row.get(column))
   if text.is_empty() { none } else { text }
 }
 
