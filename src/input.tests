@@ -24,6 +24,11 @@ test "columns are found by name, and cells are trimmed" {
   expect roster.by_id["bob"] == customer("(none)", "2024-01-06")
 }
 
+test "other columns are ignored, even if two have the same name" {
+  roster = read_sign_ups(file("id,customer,date,source,id\n1,ann,2024-01-05,ads,2\n"))
+  expect roster.by_id == just_ann().by_id
+}
+
 test "a space of any kind around a cell makes no new customer or source" {
   space = each("\t", "\u{a0}", "\u{2009}", "\u{202f}", "\u{3000}")
   var roster = read_sign_ups(
