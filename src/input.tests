@@ -29,6 +29,28 @@ test "other columns are ignored, even if two have the same name" {
   expect roster.by_id == just_ann().by_id
 }
 
+type Column = customer | date | source | start | end | id | note
+
+// Reads one row that has these columns, as outages or else as sign-ups.
+fn read_row(columns: [Column], is_outage: Bool) -> (List<Outage>, Roster) {
+  roster = just_ann()
+  cells = columns.map(column => if column is :date | :start | :end { "2024-02-01" } else { "ads" })
+  path = file("{columns.map(column => column.name).join(",")}\n{cells.join(",")}\n")
+  if is_outage { (read_outages(path, roster), roster) } else { ([], read_sign_ups(path)) }
+}
+
+test "a header is refused just if it repeats a column that's read" (extra: List<Column>, at: u8) {
+  is_outage = each(false, true)
+  used: List<Column> = if is_outage { [:start, :end, :source] } else { [:customer, :date, :source] }
+  cut = Int(at) % (extra.size + 1)
+  columns = extra[..cut] + used + extra[cut..]
+  if extra.any(column => used.has(column)) {
+    expect read_row(columns, is_outage) fails BadInput { problem: :not_csv(:duplicate_column), .. }
+  } else {
+    expect read_row(columns, is_outage) == read_row(used, is_outage)
+  }
+}
+
 test "a space of any kind around a cell makes no new customer or source" {
   space = each("\t", "\u{a0}", "\u{2009}", "\u{202f}", "\u{3000}")
   var roster = read_sign_ups(
