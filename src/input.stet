@@ -30,7 +30,7 @@ pub fn Problem.message(self) -> LogLine {
 
 pub fn read_sign_ups(path: Path) -> Roster {
   var roster = Roster()
-  each_row(path, ["customer", "date", "source"], row => {
+  each_row(path, ["customer", "date", "source"], optional: [], row => {
     roster.sign_up(customer_id(row), day_in(row, "date"), cell(row, "source") else "(none)")
   })
 
@@ -38,7 +38,7 @@ pub fn read_sign_ups(path: Path) -> Roster {
 }
 
 pub fn read_activity(path: Path, edit roster: Roster) {
-  each_row(path, ["customer", "date"], row => {
+  each_row(path, ["customer", "date"], optional: [], row => {
     roster.record_activity(customer_id(row), day_in(row, "date"))
   })
 }
@@ -47,7 +47,7 @@ pub fn read_activity(path: Path, edit roster: Roster) {
 pub fn read_outages(path: Path, roster: Roster) -> List<Outage> {
   sources = Set.of(roster.by_id.map((_, customer) => customer.source))
   var outages = List<Outage>()
-  each_row(path, ["start", "end"], row => {
+  each_row(path, ["start", "end"], optional: ["source"], row => {
     first = day_in(row, "start")
     last = day_in(row, "end")
     source = cell(row, "source")
@@ -59,14 +59,25 @@ pub fn read_outages(path: Path, roster: Roster) -> List<Outage> {
   outages
 }
 
-fn each_row(path: Path, columns: [Str], handle: fn(csv.LineReader) fails Problem) {
-  var rows = csv.named_line_reader(',')
+fn each_row(
+  path: Path,
+  required: [Str],
+  optional: [Str],
+  handle: fn(csv.LineReader) fails Problem,
+) {
+  // Other columns may share a name. check_header refuses a repeat of one that's read.
+  var rows = csv.named_line_reader_with(csv.Options {
+    header_rules: csv.HeaderRules { duplicate_names: :first },
+  })
+
+  var is_first_row = true
   io.reader(path).each_line(line => {
     match rows.add_line(line) {
       :need_input => {}
       :invalid(kind) => fail BadInput { line: rows.error_line(), problem: :not_csv(kind) }
       :row => {
-        check_header(rows.names, columns)
+        if is_first_row { check_header(rows.names, required, optional) }
+        is_first_row = false
         handle(rows) catch problem { fail BadInput { line: rows.line, problem } }
       }
     }
@@ -76,12 +87,18 @@ fn each_row(path: Path, columns: [Str], handle: fn(csv.LineReader) fails Problem
     fail BadInput { line: rows.error_line(), problem: :not_csv(kind) }
   }
 
-  check_header(rows.names, columns)  // A file with no rows needs its header too.
+  if is_first_row { check_header(rows.names, required, optional) }  // Even with no rows.
 }
 
-fn check_header(names: [Text], columns: [Str]) {
-  for column in columns {
+fn check_header(names: [Text], required: [Str], optional: [Str]) {
+  for column in required {
     if not names.has(column) { fail BadInput { line: 1, problem: :missing_column(column) } }
+  }
+
+  for at, name in names {
+    if (required.has(name) or optional.has(name)) and names[..at].has(name) {
+      fail BadInput { line: 1, problem: :not_csv(:duplicate_column) }
+    }
   }
 }
 
