@@ -13,6 +13,7 @@ fn just_ann() -> Roster {
 }
 
 expect parse_day("2021-01-01T00:30:00+01:00") == day("2020-12-31")
+expect parse_day(each("2016-12-31T23:59:60Z", "2017-01-01T08:59:60.5+09:00")) == day("2016-12-31")
 expect parse_day(each("2023-02-29", "0000-12-31", "1/2/2021", "9999-12-31T23:00:00-05:00")) is none
 
 test "columns are found by name, and cells are trimmed" {
