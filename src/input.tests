@@ -16,6 +16,22 @@ expect parse_day("2021-01-01T00:30:00+01:00") == day("2020-12-31")
 expect parse_day(each("2016-12-31T23:59:60Z", "2017-01-01T08:59:60.5+09:00")) == day("2016-12-31")
 expect parse_day(each("2023-02-29", "0000-12-31", "1/2/2021", "9999-12-31T23:00:00-05:00")) is none
 
+type Minute = Int where 0 <= it < 24 * 60
+type ZoneOffset = Int where -24 * 60 < it < 24 * 60  // in minutes
+
+fn hours_and_minutes(minutes: Int) -> Text {
+  "{(minutes / 60).zero_pad(2)}:{(minutes % 60).zero_pad(2)}"
+}
+
+test "any time of a UTC day counts on that day, in any zone" (minute: Minute, offset: ZoneOffset) {
+  utc_day = day(each("1969-12-31", "2015-06-30", "2016-12-31"))
+  (utc_minute, second) = each((0, "00"), (minute, "30"), (1439, "59.9999999999"), (1439, "60"))
+  local = utc_minute + offset
+  date = time.Date.from_day_number(utc_day + local.floor_div(1440))
+  zone = (if offset < 0 { "-" } else { "+" }) + hours_and_minutes(offset.abs())
+  expect parse_day("{date}T{hours_and_minutes(local.floor_mod(1440))}:{second}{zone}") == utc_day
+}
+
 test "columns are found by name, and cells are trimmed" {
   var roster = read_sign_ups(
     file("\u{feff}source,plan,date,customer\r\n\"a, b\",x,2024-01-05, ann\r\n\r\n,x,2024-01-06,bob")
