@@ -121,5 +121,8 @@ fn day_in(row: csv.LineReader, column: Str) -> Day {
 fn parse_day(text: Str) -> Day? {
   if time.Date.parse(text) is some(date) { return Day.of(date.day_number()) }
   moment = try time.parse(text)
-  Day.of(time.date(moment).day_number())
+
+  // `parse` reads 23:59:60 as the second after it, which is on the next day.
+  is_leap_second = text.slice(17, 19) == "60"
+  Day.of(time.date(moment).day_number() - Int(is_leap_second))
 }
