@@ -1,16 +1,9 @@
 # Notes
 
 ## Open questions about the spec
-- **How long may an outage be before a period is lost?** The spec gives no allowance, so there's none: one hour leaves out its whole week and its whole month.
-- **How do we know where the data ends?** The files can't say, so `--through` is required. A day that isn't over yet is refused, even for made-up data.
-- **Whom does an outage hide?** The spec counts "those who could be fully observed", so an outage may name one sign-up source. Otherwise it hides everybody. A group that's partly hidden gets no rate in the retention table, however few are hidden.
-- **Which change is split into behavior and mix?** The one between a starting group and the group before it, at the same age.
-- **Which time zone?** UTC. For another, give plain dates in that zone.
 - **Should the tool look for gaps that weren't listed?** It warns only if a whole printed period, or the `--through` day, has no record from any customer. So with `--by month`, an unlisted outage of 19 days, or an export that starts in mid-month, is a drop with no warning. So is an unlisted outage of one source, and one during which sign-up events still reach the activity file. It could compare daily counts, and raise some false alarms.
 - **Are `Referral` and `referral` one source?** They're two. An outage of one leaves the other counted, with no warning, and a renamed source's change of behavior counts as mix. It could ignore case, or refuse names that differ only in case.
-- **Should a comparison go ahead when an outage hides a source?** It does, however few customers are left, and its row has a `*`. The Sources table below it has no mark, and its shares are of those who are left. It could use the latest group that was fully observed.
-- **Should the time of day count?** Only the day does. Of two sign-ups on one day the later may win, and an outage from 22:00 to 02:00 of the same day, a likely slip for the next, is accepted. It could compare the times.
-- **Should a placeholder sign-up date be refused?** 0001-01-01 is taken as real, which adds 130,000 rows, and over half a minute if 20,000 customers have it. A `--from` option could leave such customers out.
+- **Should an outage's time of day count?** Only the day does, so an outage from 22:00 to 02:00 of the same day, a likely slip for the next, is accepted. It could compare the times.
 
 ## Rules that must always hold
 1. A week or month that isn't over, or in which tracking was down, never counts as a customer leaving.
@@ -21,16 +14,21 @@
 6. Behavior and mix add up to the change that's shown. A different mix of sources alone is never blamed on behavior, and changed behavior alone is never blamed on the mix.
 
 ## Other rules
-- A customer with several sign-ups keeps the earliest. On the same day, the source that sorts first wins.
+- Days are UTC days. For another zone, give plain dates in that zone.
+- `--through` is required. A day that isn't over yet is refused, even for made-up data.
+- A customer with several sign-ups keeps the earliest, and only the day counts. On the same day, the source that sorts first wins.
+- A placeholder sign-up date, such as 0001-01-01, is taken as real.
 - Activity before a customer's sign-up changes no figure.
 - The warning that activity stops early comes when there's activity before the `--through` day and none on it, whatever comes after. So a quiet last day sets it off too.
 - A sign-up after `--through` still joins its starting group, and is counted as new if its period has begun.
 - Sign-ups are taken to be complete even during an outage.
+- An outage has no allowance: one hour leaves out its whole week and its whole month.
+- An outage may name one source, and otherwise hides everybody. A group that's partly hidden gets no rate in the retention table, however few are hidden.
 - An outage covers the whole UTC days of its start and its end, even if it ends at midnight.
 - Ids and sources are trimmed of every kind of space, and then compared exactly. A blank source in the sign-ups is called `(none)`.
 - A bad row, a file with no header, two columns with a name that the tool reads, an outage whose last day is before its first, and an outage of a source that no customer has all stop the run. Skipping one could make a false drop.
 - Years run from 1 to 9999, as Python's do.
-- A group that can't be compared with the one before it is compared with the latest that it can be.
+- A group is compared with the one before it, at the same age, even when a source is hidden and however few customers are left. If either would have nobody, it's compared with the latest group that it can be.
 - A source that's in only one of two groups counts wholly as mix.
 - Of behavior and mix, the smaller is rounded and the larger takes the rest, so it may be off by 0.15 points.
 - An option that's given twice is refused, so all outages go in one file.
