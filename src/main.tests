@@ -112,6 +112,41 @@ test "a stray record after --through doesn't hide a stale export" with scenarios
   })
 }
 
+test "an outage hides its source, with or without capitals" with scenarios {
+  with_tool(() => {
+    write_file("s", "customer,date,source\na,2024-01-05,Referral\nb,2024-01-06,referral\n")
+    write_file("a", "customer,date\na,2024-03-31\nb,2024-03-02\n")
+    write_file("o", "start,end,source\n2024-02-01,2024-02-29,referral\n")
+    expect rows_of(run_command("s a --outages o --through 2024-03-31 --by month").stdout)
+      == ["2024-01 2 outage 100.0%", "2024-02 0 0 0 0 0 2 outage", "2024-03 0 0 0 0 0 2 outage"]
+  })
+}
+
+test "a source that gains a capital isn't a change of mix" with scenarios {
+  with_tool(() => {
+    write_file(
+      "s",
+      """
+        customer,date,source
+        a,2024-01-05,ads
+        b,2024-01-06,ads
+        c,2024-02-05,Ads
+        d,2024-02-06,Ads
+        """,
+    )
+    write_file("a", "customer,date\na,2024-02-10\nb,2024-02-11\nc,2024-03-31\n")
+    printed = run_command("s a --through 2024-03-31 --by month").stdout
+    expect printed.lines().last_items(6).join("\n") == """
+      Groups              Before  After  Change  Behavior  Mix
+      2024-01 to 2024-02  100.0%  50.0%   -50.0     -50.0  0.0
+
+      Sources: 2024-01 to 2024-02
+      Source  Share before  Share after  Retention before  Retention after
+      ads           100.0%       100.0%       100.0% of 2       50.0% of 2
+      """
+  })
+}
+
 test "--through is required, and has to be a day that's over" with scenarios {
   with_tool(() => {
     today = time.date(Clock.now())
