@@ -1,4 +1,6 @@
 // These tests run the real main, and the real Python, on a simulated machine.
+import random
+import unicode
 import server/scenarios { CommandResult, read_file, run_command, start_command, write_file }
 import ./model { Change, Visit, World }
 import ./periods { Calendar }
@@ -339,5 +341,43 @@ test "repeated sign-ups, their order and activity from before them change no fig
     printed = printed_for(world, world.visits, unit)
     expect printed_for(shuffled, world.visits, unit) == printed
     expect printed_for(world, world.visits_since_sign_up(), unit) == printed
+  })
+}
+
+// Replaces the last cell of each row, which is its source in the sign-ups and in the outages.
+fn with_sources(csv: Str, respell: fn(Str) -> Text) -> Text {
+  lines = csv.lines()
+  rows = lines[1..].map(row => {
+    (others, some(source)) = row.cut_last(',') else panic("a row has several cells")
+    "{others},{respell(source)}\n"
+  })
+
+  "{lines[0]}\n{rows.join("")}"
+}
+
+fn with_some_capitals(text: Str, edit rng: random.Rng) -> Text {
+  text.char_list()
+    .map(letter => if rng.below(2) == 0 { unicode.upper("{letter}") } else { "{letter}" })
+    .join("")
+}
+
+test "capitals in a source change nothing, in any alphabet" (seed: Int) with scenarios {
+  world = World.crowded(seed)
+  var rng = random.new(seed)
+  files = [("s", world.sign_ups_csv()), ("o", world.outages_csv())].map(((name, csv)) => {
+    (name, with_sources(csv, source => source.replace("ads", "οδός").replace("search", "été")))
+  })
+
+  command = "s a --outages o --through {world.through()}"
+  with_tool(() => {
+    write_file("a", model.activity_csv(world.visits))
+    for (name, csv) in files { write_file(name, csv) }
+    in_lower_case = run_command(command)
+
+    for (name, csv) in files {
+      write_file(name, with_sources(csv, source => with_some_capitals(source, edit rng)))
+    }
+
+    expect run_command(command) == in_lower_case
   })
 }
