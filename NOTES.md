@@ -2,7 +2,7 @@
 
 ## Open questions about the spec
 - **Should the tool look for gaps that weren't listed?** It warns only if a whole printed period, or the `--through` day, has no record from any customer. So with `--by month`, an unlisted outage of 19 days, or an export that starts in mid-month, is a drop with no warning. So is an unlisted outage of one source, and one during which sign-up events still reach the activity file. It could compare daily counts, and raise some false alarms.
-- **Are `Referral` and `referral` one source?** They're two. An outage of one leaves the other counted, with no warning, and a renamed source's change of behavior counts as mix. It could ignore case, or refuse names that differ only in case.
+- **Are `STRASSE` and `straße` one source?** They're two, because their lower cases differ, as do those of the Turkish `IŞIK` and `ışık`. Case folding would join the first pair, but would print `strasse`.
 - **Should an outage's time of day count?** Only the day does, so an outage from 22:00 to 02:00 of the same day, a likely slip for the next, is accepted. It could compare the times.
 
 ## Rules that must always hold
@@ -12,6 +12,7 @@
 4. A customer counts at most once in a period, and duplicate activity records change nothing.
 5. Each day is in exactly one week and one month, across New Year too.
 6. Behavior and mix add up to the change that's shown. A different mix of sources alone is never blamed on behavior, and changed behavior alone is never blamed on the mix.
+7. Whether a source is written with capitals changes nothing that's printed.
 
 ## Other rules
 - Days are UTC days. For another zone, give plain dates in that zone.
@@ -25,7 +26,7 @@
 - An outage has no allowance: one hour leaves out its whole week and its whole month.
 - An outage may name one source, and otherwise hides everybody. A group that's partly hidden gets no rate in the retention table, however few are hidden.
 - An outage covers the whole UTC days of its start and its end, even if it ends at midnight.
-- Ids and sources are trimmed of every kind of space, and then compared exactly. A blank source in the sign-ups is called `(none)`.
+- Ids and sources are trimmed of every kind of space. A blank source in the sign-ups is called `(none)`.
 - A bad row, a file with no header, two columns with a name that the tool reads, an outage whose last day is before its first, and an outage of a source that no customer has all stop the run. Skipping one could make a false drop.
 - Years run from 1 to 9999, as Python's do.
 - A group is compared with the one before it, at the same age, even when a source is hidden and however few customers are left. If either would have nobody, it's compared with the latest group that it can be.

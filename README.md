@@ -49,7 +49,7 @@ search         71.9%        30.5%     66.6% of 2554    64.1% of 1298
 Leaving out referrals, which an outage hid, January's group is 17.0 points down, but 15.7 of them come from having more sign-ups from ads. The split is Kitagawa's, and doesn't say whether a change is more than chance.
 
 ## Your own data
-Each file is CSV in UTF-8 with a header, and other columns are ignored. A date is `2021-01-31`, or an RFC 3339 timestamp, which counts on its day in UTC.
+Each file is CSV in UTF-8 with a header, and other columns are ignored. A date is `2021-01-31`, or an RFC 3339 timestamp, which counts on its day in UTC. Sources are put in lower case, by Unicode's rules, and customer ids keep their case.
 
 | Argument | Meaning |
 |-|-|

@@ -31,7 +31,7 @@ pub fn Problem.message(self) -> LogLine {
 pub fn read_sign_ups(path: Path) -> Roster {
   var roster = Roster()
   each_row(path, ["customer", "date", "source"], optional: [], row => {
-    roster.sign_up(customer_id(row), day_in(row, "date"), cell(row, "source") else "(none)")
+    roster.sign_up(customer_id(row), day_in(row, "date"), source_in(row) else "(none)")
   })
 
   roster
@@ -50,7 +50,7 @@ pub fn read_outages(path: Path, roster: Roster) -> List<Outage> {
   each_row(path, ["start", "end"], optional: ["source"], row => {
     first = day_in(row, "start")
     last = day_in(row, "end")
-    source = cell(row, "source")
+    source = source_in(row)
     if last < first { fail Problem.backwards_outage }
     if source is some(name) and not sources.has(name) { fail Problem.unknown_source(name) }
     outages.push(Outage { first, last, source })
@@ -111,6 +111,8 @@ fn cell(row: csv.LineReader, column: Str) -> Str? {
 fn customer_id(row: csv.LineReader) -> Str {
   cell(row, "customer") else fail Problem.blank_customer
 }
+
+fn source_in(row: csv.LineReader) -> Text? { unicode.lower(try cell(row, "source")) }
 
 fn day_in(row: csv.LineReader, column: Str) -> Day {
   text = cell(row, column) else fail Problem.bad_date(column)

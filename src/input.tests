@@ -79,6 +79,14 @@ test "a space of any kind around a cell makes no new customer or source" {
     == [Outage { first: day("2024-02-01"), last: day("2024-02-01"), source: "ads" }]
 }
 
+test "a source is sorted in lower case, and an id keeps its case" {
+  roster = read_sign_ups(
+    file("customer,date,source\nann,2024-01-05,Search\nann,2024-01-05,ads\nAnn,2024-01-06,Straße")
+  )
+  expect roster.by_id["ann"] == customer("ads", "2024-01-05")
+  expect roster.by_id["Ann"] == customer("straße", "2024-01-06")
+}
+
 fn with_third_line(row: Str) -> Roster {
   read_sign_ups(file("customer,date,source\nann,2024-01-05,ads\n{row}\n"))
 }
@@ -133,8 +141,8 @@ test "an outage that would hide nobody is refused" {
     problem: :backwards_outage,
   }
 
-  expect read_outages(file("start,end,source\n2024-02-01,2024-02-03,Ads"), roster) fails BadInput {
+  expect read_outages(file("start,end,source\n2024-02-01,2024-02-03,Ad"), roster) fails BadInput {
     line: 2,
-    problem: :unknown_source("Ads"),
+    problem: :unknown_source("ad"),
   }
 }

@@ -194,8 +194,8 @@ test "a bad row stops the run, and the message says what's wrong" with scenarios
     ("o", "2021-01-06,2021-01-05,", "line 3: the outage ends before it starts"),
     (
       "o",
-      "2021-01-05,2021-01-06,Ads",
-      "line 3: no customer's first sign-up is from the source Ads",
+      "2021-01-05,2021-01-06,Adds",
+      "line 3: no customer's first sign-up is from the source adds",
     ),
   )
   with_tool(() => {
