@@ -206,6 +206,30 @@ test "a bad row stops the run, and the message says what's wrong" with scenarios
   })
 }
 
+test "an outage that runs backwards within a day is refused" with scenarios {
+  command = "s a --outages o --through 2024-02-29 --by month"
+  with_tool(() => {
+    write_file("s", "customer,date,source\na,2024-01-05,ads\nb,2024-01-06,ads\n")
+    write_file("a", "customer,date\na,2024-02-29\n")
+    write_file(
+      "o",
+      """
+        start,end,source
+        2024-01-31T22:00:00+09:00,2024-01-31T14:00:00Z,
+        2024-01-30T22:00:00Z,2024-01-30,
+        2024-01-29T22:00:00Z,2024-01-29T22:00:00Z,
+        """,
+    )
+    expect rows_of(run_command(command).stdout) == ["2024-01 2 50.0%", "2024-02 0 0 0 0 0 2 outage"]
+
+    write_file("o", "start,end,source\n2024-01-31T22:00:00Z,2024-01-31T02:00:00Z,\n")
+    expect run_command(command) == CommandResult {
+      exit_code: 1,
+      stderr: "retention: o: line 2: the outage ends before it starts\n",
+    }
+  })
+}
+
 test "no table is printed from a broken calendar" with scenarios {
   Calendar.periods_between.answer_next([])
   with_tool(() => {
