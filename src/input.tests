@@ -23,13 +23,17 @@ fn hours_and_minutes(minutes: Int) -> Text {
   "{(minutes / 60).zero_pad(2)}:{(minutes % 60).zero_pad(2)}"
 }
 
-test "any time of a UTC day counts on that day, in any zone" (minute: Minute, offset: ZoneOffset) {
-  utc_day = day(each("1969-12-31", "2015-06-30", "2016-12-31"))
-  (utc_minute, second) = each((0, "00"), (minute, "30"), (1439, "59.9999999999"), (1439, "60"))
+fn timestamp(utc_day: Day, utc_minute: Minute, second: Str, offset: ZoneOffset) -> Text {
   local = utc_minute + offset
   date = time.Date.from_day_number(utc_day + local.floor_div(1440))
   zone = (if offset < 0 { "-" } else { "+" }) + hours_and_minutes(offset.abs())
-  expect parse_day("{date}T{hours_and_minutes(local.floor_mod(1440))}:{second}{zone}") == utc_day
+  "{date}T{hours_and_minutes(local.floor_mod(1440))}:{second}{zone}"
+}
+
+test "any time of a UTC day counts on that day, in any zone" (minute: Minute, offset: ZoneOffset) {
+  utc_day = day(each("1969-12-31", "2015-06-30", "2016-12-31"))
+  (utc_minute, second) = each((0, "00"), (minute, "30"), (1439, "59.9999999999"), (1439, "60"))
+  expect parse_day(timestamp(utc_day, utc_minute, second, offset)) == utc_day
 }
 
 test "columns are found by name, and cells are trimmed" {
@@ -144,5 +148,41 @@ test "an outage that would hide nobody is refused" {
   expect read_outages(file("start,end,source\n2024-02-01,2024-02-03,Ad"), roster) fails BadInput {
     line: 2,
     problem: :unknown_source("ad"),
+  }
+}
+
+// Each has its UTC date, minute and second. They go from the earliest to the latest.
+const moments: List<(Text, Minute, Text)> = [
+  ("2016-12-31", 120, "00"),
+  ("2016-12-31", 120, "00.000000001"),
+  ("2016-12-31", 120, "00.09"),
+  ("2016-12-31", 120, "00.1"),
+  ("2016-12-31", 1320, "00"),
+  ("2016-12-31", 1439, "59.9"),
+  ("2016-12-31", 1439, "60"),
+  ("2016-12-31", 1439, "60.5"),
+  ("2017-01-01", 0, "00"),
+  ("2017-01-01", 0, "00.7"),
+]
+
+test "an outage is refused just if it ends first" (zones: [ZoneOffset?; 2]) {
+  ends = [each(0..moments.size), each(0..moments.size)]
+  cells = [0, 1].map(at => {
+    (date, minute, second) = moments[ends[at]]
+    if zones[at] is some(offset) { timestamp(day(date), minute, second, offset) } else { date }
+  })
+
+  is_backwards = if zones.has(none) {
+    moments[ends[1]].0 < moments[ends[0]].0
+  } else {
+    ends[1] < ends[0]
+  }
+
+  roster = just_ann()
+  path = file("start,end\n{cells.join(",")}")
+  if is_backwards {
+    expect read_outages(path, roster) fails BadInput { line: 2, problem: :backwards_outage }
+  } else {
+    expect read_outages(path, roster).size == 1
   }
 }
