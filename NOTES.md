@@ -3,7 +3,6 @@
 ## Open questions about the spec
 - **Should the tool look for gaps that weren't listed?** It warns only if a whole printed period, or the `--through` day, has no record from any customer. So with `--by month`, an unlisted outage of 19 days, or an export that starts in mid-month, is a drop with no warning. So is an unlisted outage of one source, and one during which sign-up events still reach the activity file. It could compare daily counts, and raise some false alarms.
 - **Are `STRASSE` and `straße` one source?** They're two, because their lower cases differ, as do those of the Turkish `IŞIK` and `ışık`. Case folding would join the first pair, but would print `strasse`.
-- **Should an outage's time of day count?** Only the day does, so an outage from 22:00 to 02:00 of the same day, a likely slip for the next, is accepted. It could compare the times.
 
 ## Rules that must always hold
 1. A week or month that isn't over, or in which tracking was down, never counts as a customer leaving.
@@ -27,7 +26,8 @@
 - An outage may name one source, and otherwise hides everybody. A group that's partly hidden gets no rate in the retention table, however few are hidden.
 - An outage covers the whole UTC days of its start and its end, even if it ends at midnight.
 - Ids and sources are trimmed of every kind of space. A blank source in the sign-ups is called `(none)`.
-- A bad row, a file with no header, two columns with a name that the tool reads, an outage whose last day is before its first, and an outage of a source that no customer has all stop the run. Skipping one could make a false drop.
+- A bad row, a file with no header, two columns with a name that the tool reads, an outage that ends before it starts, and an outage of a source that no customer has all stop the run. Skipping one could make a false drop.
+- To tell whether an outage ends before it starts, two timestamps are compared as moments, to the nanosecond, and may be equal. If either end is a plain date, the days are compared.
 - Years run from 1 to 9999, as Python's do.
 - A group is compared with the one before it, at the same age, even when a source is hidden and however few customers are left. If either would have nobody, it's compared with the latest group that it can be.
 - A source that's in only one of two groups counts wholly as mix.

@@ -51,12 +51,22 @@ pub fn read_outages(path: Path, roster: Roster) -> List<Outage> {
     first = day_in(row, "start")
     last = day_in(row, "end")
     source = source_in(row)
-    if last < first { fail Problem.backwards_outage }
+    if last < first or (last == first and has_backwards_times(row)) {
+      fail Problem.backwards_outage
+    }
+
     if source is some(name) and not sources.has(name) { fail Problem.unknown_source(name) }
     outages.push(Outage { first, last, source })
   })
 
   outages
+}
+
+// Ask this only within one day, because a leap second is parsed as the start of the next.
+fn has_backwards_times(row: csv.LineReader) -> Bool {
+  timestamp_in(row, "start") is some(start)
+    and timestamp_in(row, "end") is some(end)
+    and end < start
 }
 
 fn each_row(
@@ -117,6 +127,10 @@ fn source_in(row: csv.LineReader) -> Text? { unicode.lower(try cell(row, "source
 fn day_in(row: csv.LineReader, column: Str) -> Day {
   text = cell(row, column) else fail Problem.bad_date(column)
   parse_day(text) else fail Problem.bad_date(column)
+}
+
+fn timestamp_in(row: csv.LineReader, column: Str) -> time.Timestamp? {
+  time.Timestamp.parse(try cell(row, column)) catch _ { none }
 }
 
 // Reads a date, or an RFC 3339 timestamp as its date in UTC.
