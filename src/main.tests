@@ -77,6 +77,35 @@ test "groups are compared at the chosen age, if two were observed at it" with sc
   })
 }
 
+test "the Sources table names the sources that it leaves out" with scenarios {
+  with_tool(() => {
+    write_file(
+      "s",
+      """
+        customer,date,source
+        a,2024-01-05,search
+        b,2024-01-06,search
+        c,2024-01-07,ads
+        d,2024-02-05,search
+        e,2024-02-06,ads
+        f,2024-02-07,referral
+        """,
+    )
+    write_file("a", "customer,date\na,2024-02-10\nc,2024-02-11\nd,2024-03-31\n")
+    write_file("o", "start,end,source\n2024-03-04,2024-03-05,REFERRAL\n2024-03-10,2024-03-10,ads\n")
+    printed = run_command("s a --outages o --through 2024-03-31 --by month").stdout
+    expect printed.lines().last_items(7).join("\n") == """
+      2024-01 to 2024-02*   50.0%  100.0%   +50.0     +50.0  0.0
+      *: a source that an outage hid in one group is left out of both.
+
+      Sources: 2024-01 to 2024-02*
+      Source  Share before  Share after  Retention before  Retention after
+      search        100.0%       100.0%        50.0% of 2      100.0% of 1
+      *: the shares leave out these hidden sources: ads, referral
+      """
+  })
+}
+
 test "the weekly tables come first, and then the monthly ones" with scenarios {
   with_tool(() => {
     weeks = run_command("s a --through 2021-03-10 --by week")
