@@ -321,11 +321,11 @@ fn expect_changes(sections: [Str], changes: [Change]) {
   rows = rows_of(sections[0])
   expect rows.size == changes.size
   for at, change in changes { expect change.allowed_rows().has(rows[at]) }
-  expect sections[0].contains("\n*: ") == changes.any(change => change.is_partial)
+  expect sections[0].contains("\n*: ") == changes.any(change => change.left_out.size > 0)
 
   sources = lines_of(sections[1])
   expect sources[0] == "Sources: {newest.title}"
-  expect sources[2..] == newest.source_rows()
+  expect sources[2..] == newest.source_lines()
 }
 
 fn expect_as_modeled(world: World, unit: Unit, age: Age, periods: Age = 99) {

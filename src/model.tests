@@ -255,7 +255,7 @@ fn Part.rate_cell(self) -> Text {
   if @size == 0 { "-" } else { "{figure(@active, @size)} of {@size}" }
 }
 
-pub data Change { title: Text, is_partial: Bool, parts: List<(Source, Part, Part)> }
+pub data Change { title: Text, left_out: List<Source>, parts: List<(Source, Part, Part)> }
 
 fn World.part(self, group: Group, source: Source, hidden: [Source]) -> Part {
   members = group.members.filter(who => who.source == source)
@@ -276,7 +276,15 @@ fn World.change(self, earlier: Group, later: Group) -> Change? {
     .filter(source => not hidden.has(source))
     .map(source => (source, @part(earlier, source, hidden), @part(later, source, hidden)))
     .filter(((_, before, after)) => before.size + after.size > 0)
-  Change { title: "{earlier.label} to {later.label}", is_partial: not hidden.is_empty(), parts }
+
+  // Any source that has a member and no row has to be named, whatever the reason.
+  left_out = Source.all.filter(source => {
+    (earlier.members + later.members).any(who => who.source == source)
+      and parts.all(part => part.0 != source)
+  })
+
+  mark = if hidden.is_empty() { "" } else { "*" }
+  Change { title: "{earlier.label} to {later.label}{mark}", left_out, parts }
 }
 
 pub fn World.changes(self, is_weekly: Bool, age: Int) -> List<Change> {
@@ -329,14 +337,20 @@ pub fn Change.allowed_rows(self) -> List<Text> {
     behaviors.append(nearest(mix).map(rounded => to - from - rounded))
   }
 
-  mark = if @is_partial { "*" } else { "" }
-  start = "{@title}{mark} {percentage(from)} {percentage(to)} {signed(to - from)}"
+  start = "{@title} {percentage(from)} {percentage(to)} {signed(to - from)}"
   behaviors.map(part => "{start} {signed(part)} {signed(to - from - part)}")
 }
 
-pub fn Change.source_rows(self) -> List<Text> {
-  @parts.map(((source, before, after)) => {
+pub fn Change.source_lines(self) -> List<Text> {
+  var lines = @parts.map(((source, before, after)) => {
     shares = "{figure(before.size, before.whole)} {figure(after.size, after.whole)}"
     "{source} {shares} {before.rate_cell()} {after.rate_cell()}"
   })
+
+  if not @left_out.is_empty() {
+    names = @left_out.map(source => source.name).join(", ")
+    lines.push("*: the shares leave out these hidden sources: {names}")
+  }
+
+  lines
 }
