@@ -12,6 +12,7 @@
 5. Each day is in exactly one week and one month, across New Year too.
 6. Behavior and mix add up to the change that's shown. A different mix of sources alone is never blamed on behavior, and changed behavior alone is never blamed on the mix.
 7. Whether a source is written with capitals changes nothing that's printed.
+8. No table leaves out a source without saying so.
 
 ## Other rules
 - Days are UTC days. For another zone, give plain dates in that zone.

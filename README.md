@@ -41,10 +41,11 @@ Groups               Before  After  Change  Behavior    Mix
 2020-12 to 2021-01*   55.6%  38.6%   -17.0      -1.3  -15.7
 *: a source that an outage hid in one group is left out of both.
 
-Sources: 2020-12 to 2021-01
+Sources: 2020-12 to 2021-01*
 Source  Share before  Share after  Retention before  Retention after
 ads            28.1%        69.5%      27.4% of 999    27.4% of 2956
 search         71.9%        30.5%     66.6% of 2554    64.1% of 1298
+*: the shares leave out these hidden sources: referral
 ```
 Leaving out referrals, which an outage hid, January's group is 17.0 points down, but 15.7 of them come from having more sign-ups from ads. The split is Kitagawa's, and doesn't say whether a change is more than chance.
 
@@ -69,7 +70,7 @@ The tool takes `--through` and the outages at their word. It warns if activity s
 - Sorting and grouping lose nobody and double nobody. Each customer is in exactly one starting group, that of their sign-up, and counts at most once in a period.
 - A retention cell is about the period that many places after the group's own. It has a figure exactly when every member was tracked on every day of it, and is `open` exactly when it has begun and isn't over. Only those who did nothing in it lower the figure.
 - A movement row counts each earlier customer once. They stay, lapse, return or are still away exactly when both periods were fully observed and show that. `Kept` is `open` or `outage` exactly when the period isn't over or somebody was unobserved.
-- A comparison sets a group beside an earlier one at the same age. A source that's hidden in either is left out of both, and every other member is counted once. Which groups are paired, and that none is skipped, is only tested.
+- A comparison sets a group beside an earlier one at the same age. A source that's hidden in either is left out of both, exactly those sources are listed as hidden, and every other member is counted once. Which groups are paired, and that none is skipped, is only tested.
 - Behavior and mix add up to the change that's shown. If no source's retention changed, behavior is 0, and if no source's share changed, mix is 0. A source that's in only one of the groups counts wholly as mix.
 - Each is within 0.15 points of Kitagawa's formula, taken with shares and rates to nine places, plus 0.0000002 points for each source.
 - A percentage is rounded to the nearest tenth.
@@ -79,6 +80,6 @@ The proofs are about calls that return, so they don't rule out a crash.
 
 **Checked on every run:** Python's periods have no gap or overlap, and reach every sign-up and `--through`. It's proved that periods which pass have each of those days exactly once.
 
-**Only tested:** that those periods are the real weeks and months, reading the files and the options and handing them to the proved code, the pairing of groups, the `*` mark, which part takes the rounding, the shares in the Sources table, the other two warnings, printing the warnings, and putting the numbers in their rows and columns. All four printed tables and the warnings are compared with a slow model (src/model.tests), on generated data and at ages 1 to 5.
+**Only tested:** that those periods are the real weeks and months, reading the files and the options and handing them to the proved code, the pairing of groups, printing the `*` mark and the hidden sources in order, which part takes the rounding, the shares in the Sources table, the other two warnings, printing the warnings, and putting the numbers in their rows and columns. All four printed tables and the warnings are compared with a slow model (src/model.tests), on generated data and at ages 1 to 5.
 
 A million customers with three million records over eight months take about 4 seconds and 350 MB. The time grows with customers times weeks, and faster if an outage lasts for years: ten years with 3,000 sources, nine of them under an outage, take about a minute.

@@ -12,9 +12,11 @@ pub data Comparison {
   earlier: Text,
   later: Text,
   sources: List<SourceChange>,
-  is_partial: Bool,  // An outage left some sources out.
+  hidden: List<Text>,  // An outage left these sources out.
   split: Split,
 }
+
+pub fn Comparison.is_partial(self) -> Bool { not @hidden.is_empty() }
 
 // One group's retention at one age. It has an entry for each source that has members.
 data Snapshot { label: Text, by_source: Map<Text, Retention> }
@@ -100,9 +102,9 @@ fn compare(earlier: Snapshot, later: Snapshot) -> Comparison? {
   Comparison {
     earlier: earlier.label,
     later: later.label,
-    is_partial: sources.size < names.size,
     split: try mix.split(sources),
     sources,
+    hidden: names.filter(source => earlier.hides(source) or later.hides(source)),
   }
 }
 
@@ -124,7 +126,8 @@ pub spec fn Comparison.is_fair(self, study: Study, age: Age) -> Bool {
   }
 }
 
-// Each source is listed once, with all of its members, unless it's hidden in either group.
+// Each source is listed once, with all of its members, unless it's hidden in either group. Then
+// it's named as hidden.
 spec fn Comparison.compares(self, earlier: Cohort, later: Cohort, study: Study, age: Age) -> Bool {
   periods = study.timeline.periods
   before = periods.get(earlier.start + age) else return false
@@ -136,6 +139,11 @@ spec fn Comparison.compares(self, earlier: Cohort, later: Cohort, study: Study, 
     and (every change in @sources {
       is_retention_of(change.before, change.source, earlier, before)
         and is_retention_of(change.after, change.source, later, after)
+    })
+    and (every source: Text {
+      @hidden.has(source)
+        == (is_hidden(source, earlier, before, study.coverage)
+          or is_hidden(source, later, after, study.coverage))
     })
     and every source: Text {
       @sources.any(change => change.source == source)

@@ -28,5 +28,5 @@ test "one source's outage doesn't look like a change of mix" {
   outage = Outage { first: day("2024-03-05"), last: day("2024-03-05"), source: "search" }
   found = steady_months([outage])
   expect found.map(summary) == ["2024-01 0.0, 2024-02 0.0", "2024-02 0.0, 2024-03 0.0"]
-  expect found.all(comparison => comparison.is_partial)
+  expect found.all(comparison => comparison.is_partial())
 }

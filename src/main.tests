@@ -106,6 +106,15 @@ test "the Sources table names the sources that it leaves out" with scenarios {
   })
 }
 
+test "a hidden source's name can't break its line or reach the terminal" with scenarios {
+  odd = "\"a\nb\u{1b}\""
+  with_tool(() => {
+    write_file("s", "{sign_ups}\ned,2020-11-05,{odd}")
+    write_file("o", "start,end,source\n2020-12-05,2020-12-05,{odd}")
+    expect run_command(monthly).stdout.ends_with("hidden sources: a\u{fffd}b\u{fffd}\n")
+  })
+}
+
 test "the weekly tables come first, and then the monthly ones" with scenarios {
   with_tool(() => {
     weeks = run_command("s a --through 2021-03-10 --by week")

@@ -78,9 +78,8 @@ pub fn change_tables(study: Study, age: Age) -> Text {
   var rows: List<List<Text>> = [["Groups", "Before", "After", "Change", "Behavior", "Mix"]]
   for comparison in found {
     split = comparison.split
-    mark = if comparison.is_partial { "*" } else { "" }
     rows.push([
-      "{comparison.earlier} to {comparison.later}{mark}",
+      label(comparison),
       "{split.before}%",
       "{split.after}%",
       signed(split.after - split.before),
@@ -90,11 +89,16 @@ pub fn change_tables(study: Study, age: Age) -> Text {
   }
 
   var changes = section(title, rows)
-  if found.any(comparison => comparison.is_partial) {
+  if found.any(comparison => comparison.is_partial()) {
     changes.add("*: a source that an outage hid in one group is left out of both.\n")
   }
 
   "{changes}\n{source_table(newest)}"
+}
+
+fn label(comparison: Comparison) -> Text {
+  mark = if comparison.is_partial() { "*" } else { "" }
+  "{comparison.earlier} to {comparison.later}{mark}"
 }
 
 fn source_table(comparison: Comparison) -> Text {
@@ -112,7 +116,12 @@ fn source_table(comparison: Comparison) -> Text {
     ])
   }
 
-  section("Sources: {comparison.earlier} to {comparison.later}", rows)
+  shown = section("Sources: {label(comparison)}", rows)
+  if not comparison.is_partial() { return shown }
+
+  // As a cell, the note has any control characters in its names replaced, just as the rows do.
+  note = "*: the shares leave out these hidden sources: {comparison.hidden.join(", ")}"
+  shown + unicode.format_table([[note]], [])
 }
 
 fn rate_and_size(retention: Retention) -> Text {

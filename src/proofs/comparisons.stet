@@ -55,6 +55,9 @@ spec fn Comparison.is_between(self, earlier: Snapshot, later: Snapshot) -> Bool 
       change.before == earlier.retention_of(change.source)
         and change.after == later.retention_of(change.source)
     })
+    and (every source: Text {
+      @hidden.has(source) == (earlier.hides(source) or later.hides(source))
+    })
     and every source: Text {
       @sources.any(change => change.source == source)
         == ((earlier.by_source.has(source) or later.by_source.has(source))
