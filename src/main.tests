@@ -152,6 +152,62 @@ test "a stray record after --through doesn't hide a stale export" with scenarios
   })
 }
 
+// Twenty customers are just enough to make the silence beside their activity stand out.
+fn write_twenty_from_ads(
+  signed_up: Str,
+  active: Str,
+  more_sign_ups: Str = "",
+  more_activity: Str = "",
+) {
+  joined = List.filled_by(20, at => "c{at + 1},{signed_up},ads\n").join("")
+  records = List.filled_by(20, at => "c{at + 1},{active}\n").join("")
+  write_file("s", "customer,date,source\n{joined}{more_sign_ups}")
+  write_file("a", "customer,date\n{records}{more_activity}")
+}
+
+test "an export that starts late is pointed out once, whatever --by says" with scenarios {
+  with_tool(() => {
+    write_twenty_from_ads("2024-01-01", "2024-02-29")
+    warning = "retention: warning: possible outage from 2024-01-02 to 2024-02-28 for everybody\n"
+    outcome = run_command("s a --through 2024-02-29 --by month")
+    expect (outcome.exit_code, outcome.stderr) == (0, warning)
+    expect rows_of(outcome.stdout) == ["2024-01 20 100.0%", "2024-02 0 20 0 0 0 0 100.0%"]
+    expect run_command("s a --through 2024-02-29 --by week").stderr.count(warning) == 1
+    expect run_command("s a --through 2024-02-29").stderr.count(warning) == 1
+  })
+}
+
+test "one source's silence is pointed out, though its sign-up events still arrive" with scenarios {
+  with_tool(() => {
+    write_twenty_from_ads(
+      "2024-01-06",
+      "2024-01-07",
+      "n,2024-01-11,ads\ns,2024-01-06,search\n",
+      "c1,2024-01-08\nn,2024-01-11\n"
+        + List.filled_by(8, at => "s,2024-01-{(7 + at).zero_pad(2)}\n").join(""),
+    )
+    outcome = run_command("s a --through 2024-01-14 --by week")
+    expect outcome.stderr
+      == "retention: warning: possible outage from 2024-01-09 to 2024-01-14 for the source ads\n"
+    expect rows_of(outcome.stdout)
+      == ["2024-W01 21 9.5%", "2024-W02 1", "2024-W02 1 2 19 0 0 0 9.5%"]
+  })
+}
+
+test "silence that outlasts a listed outage is pointed out" with scenarios {
+  with_tool(() => {
+    write_twenty_from_ads("2024-01-05", "2024-01-06", more_activity: "c1,2024-01-15\n")
+    write_file("o", "start,end,source\n2024-01-07,2024-01-07,\n")
+    outcome = run_command("s a --outages o --through 2024-01-15 --by week")
+    expect outcome.stderr.lines() == [
+      "retention: warning: possible outage from 2024-01-08 to 2024-01-14 for everybody",
+      "retention: warning: weeks with no activity and no listed outage: 1, the latest being 2024-W02",
+    ]
+    expect rows_of(outcome.stdout)
+      == ["2024-W01 20 0.0% open", "2024-W02 0 0 0 0 0 20 outage", "2024-W03 0 0 0 0 0 20 open"]
+  })
+}
+
 test "an outage hides its source, with or without capitals" with scenarios {
   with_tool(() => {
     write_file("s", "customer,date,source\na,2024-01-05,Referral\nb,2024-01-06,referral\n")
