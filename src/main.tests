@@ -429,6 +429,13 @@ test "a crowd's tables match the model at each age" (seed: Int) with scenarios {
   })
 }
 
+test "the warnings for patchy activity match the model" (seed: Int, unit: Unit) with scenarios {
+  world = World.patchy(seed)
+  with_tool(() => {
+    expect run_on(world, world.visits, "--by {unit}").stderr == world.warnings(unit == :week)
+  })
+}
+
 test "neither duplicates nor activity that tracking missed change the report" (
   world: World,
   unit: Unit,

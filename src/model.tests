@@ -31,13 +31,42 @@ pub fn World.crowded(seed: Int) -> World {
     for _ in 0..rng.below(10) { world.visits.push(Visit { name, day: rng.below(101) }) }
   }
 
-  world.gaps = List.filled_by(rng.below(4), _ => Gap {
-    first: rng.below(101),
+  world.gaps = some_gaps(edit rng, 100)
+  world
+}
+
+// Its days are silent, thin or busy, for one source or for all. A busy one has about 20 customers.
+pub fn World.patchy(seed: Int) -> World {
+  var rng = random.new(seed)
+  last_day = 10 + rng.below(40)
+  var world = World { sign_ups: [], visits: [], gaps: [], days_cut: 100 - last_day }
+  is_all_silent = List.filled_by(last_day + 3, _ => rng.below(5) == 0)
+  for source in Source.all {
+    first_day = rng.below(5)
+    var names = List.filled_by(24, at => Name.numbered(u8(24 * Int(source) + at)))
+    for name in names {
+      wait = rng.below(if rng.below(12) == 0 { last_day } else { 3 })
+      world.sign_ups.push(SignUp { name, day: first_day + wait, source })
+    }
+
+    for day, is_silent in is_all_silent {
+      if is_silent { continue }
+      rng.shuffle(edit names)
+      count = [0, 0, 0, 1, 10, 19, 20, 21][rng.below(8)]
+      world.visits.append(names[..count].map(name => Visit { name, day }))
+    }
+  }
+
+  world.gaps = some_gaps(edit rng, last_day + 2)
+  world
+}
+
+fn some_gaps(edit rng: random.Rng, last_day: Offset) -> List<Gap> {
+  List.filled_by(rng.below(4), _ => Gap {
+    first: rng.below(last_day + 1),
     extra_days: rng.below(4),
     source: Source.all.get(rng.below(4)),
   })
-
-  world
 }
 
 fn date(offset: Int) -> time.Date {
@@ -207,6 +236,12 @@ pub fn World.warnings(self, is_weekly: Bool) -> Text {
     lines.push("the last activity that counts is on {last}, so check --through")
   }
 
+  possible = @possible_outages()
+  lines.extend(possible.first_items(10))
+  if possible.size > 10 {
+    lines.push("possible outages not shown: {possible.size - 10}")
+  }
+
   silent = spans(is_weekly).filter(span => @is_silent(span))
   if silent.last() is some(latest) {
     units = if is_weekly { "weeks" } else { "months" }
@@ -226,6 +261,53 @@ fn World.is_silent(self, span: Span) -> Bool {
   })
 
   not has_visit and @people().any(who => who.day < span.days[0] and @sees(who, span))
+}
+
+// Tries every run of days, in the order in which they're to be printed.
+fn World.possible_outages(self) -> List<Text> {
+  everybody = @possible_runs(none)
+  by_source = Source.all.map(source => (source, @possible_runs(source)))
+  var lines = List<Text>()
+  for extra_days in reverse 0..100 {
+    for first in 0..=100 - extra_days {
+      run = (first, first + extra_days)
+      affected: List<Text> = if everybody.has(run) {
+        ["everybody"]
+      } else {
+        by_source.filter(each => each.1.has(run)).map(each => "the source {each.0}")
+      }
+
+      for who in affected {
+        lines.push("possible outage from {date(run.0)} to {date(run.1)} for {who}")
+      }
+    }
+  }
+
+  lines
+}
+
+// Returns the first and last days of a source's possible outages, or with none, of everybody's.
+fn World.possible_runs(self, source: Source?) -> List<(Int, Int)> {
+  people = @people().filter(who => source is none or who.source == source)
+  visits = Set.of(@visits.filter(visit => date(visit.day) <= @through()))
+  var silent = List<Int>(), busy = List<Int>()
+  for day in 0..=100 {
+    count = people.count(who => who.day < day and visits.has(Visit { name: who.name, day }))
+    is_tracked = Source.all.all(each => (source else each) != each or @was_tracked(day, each))
+    if count == 0 and people.any(who => who.day < day) and is_tracked { silent.push(day) }
+    if count >= 20 { busy.push(day) }
+  }
+
+  var runs = List<(Int, Int)>()
+  for first in silent.filter(day => not silent.has(day - 1)) {
+    var last = first
+    while silent.has(last + 1) { last += 1 }
+    if [first - 2, first - 1, last + 1, last + 2].any(day => busy.has(day)) {
+      runs.push((first, last))
+    }
+  }
+
+  runs
 }
 
 // The members of a starting group, and the period in which they're compared.
