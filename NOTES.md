@@ -1,7 +1,7 @@
 # Notes
 
 ## Open questions about the spec
-- **Should the tool look for gaps that weren't listed?** It warns only if a whole printed period, or the `--through` day, has no record from any customer. So with `--by month`, an unlisted outage of 19 days, or an export that starts in mid-month, is a drop with no warning. So is an unlisted outage of one source, and one during which sign-up events still reach the activity file. It could compare daily counts, and raise some false alarms.
+- **Should the outages file understand a message's escapes?** It doesn't. A message writes a quote, a backslash or a control character in a source as `\x22` or the like, and cuts a name at 1,000 bytes. To list such a source's possible outage, spell it as in the sign-ups. The printed spelling is refused as an unknown source.
 - **Are `STRASSE` and `straße` one source?** They're two, because their lower cases differ, as do those of the Turkish `IŞIK` and `ışık`. Case folding would join the first pair, but would print `strasse`.
 
 ## Rules that must always hold
@@ -13,6 +13,7 @@
 6. Behavior and mix add up to the change that's shown. A different mix of sources alone is never blamed on behavior, and changed behavior alone is never blamed on the mix.
 7. Whether a source is written with capitals changes nothing that's printed.
 8. No table leaves out a source without saying so.
+9. A possible outage that's listed as it was printed is no longer reported. Duplicate records and the order of rows change no warning.
 
 ## Other rules
 - Days are UTC days. For another zone, give plain dates in that zone.
@@ -21,6 +22,7 @@
 - A placeholder sign-up date, such as 0001-01-01, is taken as real.
 - Activity before a customer's sign-up changes no figure.
 - The warning that activity stops early comes when there's activity before the `--through` day and none on it, whatever comes after. So a quiet last day sets it off too.
+- Possible outages are printed once, whatever `--by` says, after the warning that activity stops early and before those of empty weeks and months. The longest comes first, then the earliest, then everybody's, then the sources' by name.
 - A sign-up after `--through` still joins its starting group, and is counted as new if its period has begun.
 - Sign-ups are taken to be complete even during an outage.
 - An outage has no allowance: one hour leaves out its whole week and its whole month.

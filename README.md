@@ -62,7 +62,16 @@ Each file is CSV in UTF-8 with a header, and other columns are ignored. A date i
 | `--periods N` | Follows each group for N periods. The default is 12. |
 | `--age N` | Compares groups N periods after they signed up. The default is 1. |
 
-The tool takes `--through` and the outages at their word. It warns if activity stops before `--through`, if an observed period has none at all, or if an id has no sign-up. An unlisted gap in part of a period, or in one source, looks like a drop and gets no warning.
+The tool takes `--through` and the outages at their word. It warns if activity stops before `--through`, if an observed period has none at all, or if an id has no sign-up. It also warns of possible outages, on standard error:
+
+    retention: warning: possible outage from 2021-01-12 to 2021-01-14 for the source referral
+
+The tables still count those days until you list them as an outage. The tool looks at everybody, and at each source's customers:
+- A day's count is how many of them have a record on it and signed up on an earlier day. After `--through` it's 0.
+- A day is silent if its count is 0, it's after the first of them signed up and not after `--through`, and no listed outage on it applies to them. Any listed outage applies to everybody.
+- A whole run of silent days is a possible outage if one of the two days before it, or of the two after it, has a count of 20 or more. A source's is left out if everybody has one with the same dates.
+
+The ten longest are printed, and any others are counted. This misses gaps in thin data and tracking that's only partly down, and a silent weekend can set it off.
 
 ## How sure it is
 **Proved,** from the rows that were read to the numbers that go into the tables:
@@ -80,6 +89,6 @@ The proofs are about calls that return, so they don't rule out a crash.
 
 **Checked on every run:** Python's periods have no gap or overlap, and reach every sign-up and `--through`. It's proved that periods which pass have each of those days exactly once.
 
-**Only tested:** that those periods are the real weeks and months, reading the files and the options and handing them to the proved code, the pairing of groups, printing the `*` mark and the hidden sources in order, which part takes the rounding, the shares in the Sources table, the other two warnings, printing the warnings, and putting the numbers in their rows and columns. All four printed tables and the warnings are compared with a slow model (src/model.tests), on generated data and at ages 1 to 5.
+**Only tested:** that those periods are the real weeks and months, reading the files and the options and handing them to the proved code, the pairing of groups, printing the `*` mark and the hidden sources in order, which part takes the rounding, the shares in the Sources table, the other warnings, printing the warnings, and putting the numbers in their rows and columns. All four printed tables and the warnings are compared with a slow model (src/model.tests), on generated data and at ages 1 to 5.
 
 A million customers with three million records over eight months take about 4 seconds and 350 MB. The time grows with customers times weeks, and faster if an outage lasts for years: ten years with 3,000 sources, nine of them under an outage, take about a minute.

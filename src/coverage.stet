@@ -6,7 +6,7 @@ pub data Outage { first: Day, last: Day, source: Text? = none } where first <= l
 
 fn Outage.overlaps(self, period: Period) -> Bool { @first <= period.last and period.first <= @last }
 
-fn Outage.affects(self, source: Str) -> Bool { @source is none or @source == source }
+pub fn Outage.affects(self, source: Str) -> Bool { @source is none or @source == source }
 
 // `through` is the last day whose activity is complete.
 pub data Coverage { through: Day, outages: List<Outage> = [] }

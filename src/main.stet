@@ -57,6 +57,7 @@ fn run(options: Options) {
   customers = roster.in_sign_up_order()
   warn(warnings.unknown_customers(roster))
   warn(warnings.early_end(customers, coverage))
+  for warning in warnings.possible_outages(customers, coverage) { warn(warning) }
 
   var sections = List<Text>()
   for unit in Unit.all {

@@ -208,6 +208,21 @@ test "silence that outlasts a listed outage is pointed out" with scenarios {
   })
 }
 
+test "a possible outage's source is quoted as in other messages, and can be listed so"
+    with scenarios {
+  (written, printed) = each(("Ads", "ads"), ("", `"(none)"`), (`"Été, TV"`, `"été, tv"`))
+  command = "s a --outages o --through 2024-01-03"
+  with_tool(() => {
+    write_twenty_from_ads("2024-01-01", "2024-01-02", "s,2024-01-01,search\n", "s,2024-01-03\n")
+    write_file("s", (read_file("s") else panic("it was just written")).replace("ads", written))
+    write_file("o", "start,end,source\n")
+    expect run_command(command).stderr
+      == "retention: warning: possible outage from 2024-01-03 to 2024-01-03 for the source {printed}\n"
+    write_file("o", "start,end,source\n2024-01-03,2024-01-03,{printed}\n")
+    expect run_command(command).stderr == ""
+  })
+}
+
 test "an outage hides its source, with or without capitals" with scenarios {
   with_tool(() => {
     write_file("s", "customer,date,source\na,2024-01-05,Referral\nb,2024-01-06,referral\n")
@@ -433,6 +448,37 @@ test "the warnings for patchy activity match the model" (seed: Int, unit: Unit) 
   world = World.patchy(seed)
   with_tool(() => {
     expect run_on(world, world.visits, "--by {unit}").stderr == world.warnings(unit == :week)
+  })
+}
+
+test "a possible outage that's listed as printed is no longer reported" (seed: Int, pick: u8)
+    with scenarios {
+  world = World.patchy(seed)
+  with_tool(() => {
+    lines = run_on(world, world.visits, "--by month").stderr
+      .lines()
+      .filter(line => line.contains("possible outage from"))
+    if lines.is_empty() { return }
+
+    warning = lines[Int(pick) % lines.size]
+    words = warning.words().list()
+    write_file("o", "{world.outages_csv()}{words[5]},{words[7]},{words.get(11) else ""}\n")
+    outcome = run_command("s a --outages o --through {world.through()} --by month")
+    expect outcome.exit_code == 0 and not outcome.stderr.contains(warning)
+  })
+}
+
+test "duplicates and the order of rows change no warning" (seed: Int) with scenarios {
+  world = World.patchy(seed)
+  shuffled = World {
+    ..world,
+    sign_ups: world.sign_ups.reversed() + world.sign_ups,
+    gaps: world.gaps.reversed(),
+  }
+
+  with_tool(() => {
+    expect run_on(shuffled, world.visits.reversed() + world.visits, "")
+      == run_on(world, world.visits, "")
   })
 }
 

@@ -1,10 +1,13 @@
 // Signs that activity is missing from the files. We can't tell that from customers leaving, so the
 // tables take the files at their word, and the user is told.
 import time
-import ./coverage { Coverage }
+import ./coverage { Coverage, Outage }
 import ./customers { Customer, Roster }
 import ./periods { Period }
+import ./silences
 import ./study { Study }
+
+const max_outages_shown = 10
 
 pub fn unknown_customers(roster: Roster) -> LogLine? {
   if roster.unknown_ids.is_empty() { return none }
@@ -25,6 +28,21 @@ pub fn early_end(customers: [Customer], coverage: Coverage) -> LogLine? {
     .max()
   if last == through { return none }
   "the last activity that counts is on {time.Date.from_day_number(last)}, so check --through"
+}
+
+pub fn possible_outages(customers: [Customer], coverage: Coverage) -> List<LogLine> {
+  found = silences.possible_outages(customers, coverage)
+  var lines = found.first_items(max_outages_shown).map(possible_outage)
+  others = found.size - lines.size
+  if others > 0 { lines.push("possible outages not shown: {others}") }
+  lines
+}
+
+fn possible_outage(outage: Outage) -> LogLine {
+  first = time.Date.from_day_number(outage.first)
+  last = time.Date.from_day_number(outage.last)
+  affected: LogLine = if outage.source is some(name) { "the source {name}" } else { "everybody" }
+  "possible outage from {first} to {last} for {affected}"
 }
 
 pub fn silent_periods(study: Study) -> LogLine? {

@@ -19,3 +19,8 @@ printf '%s\n%s\n' "$customers" "$customers" | diff - sums
 { cat activity.csv; tail -n +2 activity.csv | sort -r; } > doubled.csv
 "$PROGRAM" signups.csv doubled.csv --outages outages.csv --through 2021-03-10 > twice
 cmp once twice
+
+# If the demo's two outages aren't listed, both are found.
+"$PROGRAM" signups.csv activity.csv --through 2021-03-10 --by month > unlisted 2> warnings
+grep -q 'possible outage from 2020-11-09 to 2020-11-27 for everybody$' warnings
+grep -q 'possible outage from 2021-01-12 to 2021-01-14 for the source referral$' warnings
