@@ -84,11 +84,12 @@ The ten longest are printed, and any others are counted. This misses gaps in thi
 - Each is within 0.15 points of Kitagawa's formula, taken with shares and rates to nine places, plus 0.0000002 points for each source.
 - A percentage is rounded to the nearest tenth.
 - The warning that activity stops early is raised exactly when customers have records before the `--through` day and none on it.
+- The possible outages that are found are exactly those that the rule above gives, and none of them is already listed. Their order, that none comes twice, and the cut after ten are only tested.
 
 The proofs are about calls that return, so they don't rule out a crash.
 
 **Checked on every run:** Python's periods have no gap or overlap, and reach every sign-up and `--through`. It's proved that periods which pass have each of those days exactly once.
 
-**Only tested:** that those periods are the real weeks and months, reading the files and the options and handing them to the proved code, the pairing of groups, printing the `*` mark and the hidden sources in order, which part takes the rounding, the shares in the Sources table, the other warnings, printing the warnings, and putting the numbers in their rows and columns. All four printed tables and the warnings are compared with a slow model (src/model.tests), on generated data and at ages 1 to 5.
+**Only tested:** that those periods are the real weeks and months, reading the files and the options and handing them to the proved code, the pairing of groups, printing the `*` mark and the hidden sources in order, which part takes the rounding, the shares in the Sources table, the warnings of unknown ids and of empty periods, printing the warnings, and putting the numbers in their rows and columns. All four printed tables and the warnings are compared with a slow model (src/model.tests), on generated data and at ages 1 to 5.
 
 A million customers with three million records over eight months take about 4 seconds and 350 MB. The time grows with customers times weeks, and faster if an outage lasts for years: ten years with 3,000 sources, nine of them under an outage, take about a minute.

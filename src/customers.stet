@@ -7,6 +7,7 @@ pub type Customer {
   pub readonly active_days: List<Day> = [],
 }
   claim @active_days.is_sorted()
+  claim @active_days.all_distinct(day => day)
 
 // Signing up counts as activity.
 pub fn Customer.is_active_in(self, period: Period) -> Bool {

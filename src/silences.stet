@@ -3,6 +3,8 @@ import ./coverage { Coverage, Outage }
 import ./customers { Customer }
 import ./periods { Day }
 
+part proofs/silences
+
 // Silence stands out only near a day on which this many customers were active.
 const busy_count = 20
 
@@ -11,18 +13,51 @@ data Run { first: Day, last: Day } where first <= last
 
 // The longest comes first, then the earliest, then everybody's, then the sources' by name.
 pub fn possible_outages(customers: [Customer], coverage: Coverage) -> List<Outage> {
+  claim every outage: Outage {
+    result.has(outage) == is_possible(outage, customers, coverage)
+  }
+
+  // Listing one always puts an end to it.
+  claim every outage in result { not coverage.outages.has(outage) }
+
   everybodys = Set.of(suspect_runs(customers, none, coverage))
-  var found = everybodys.map(run => Outage { first: run.first, last: run.last })
-  for source, members in customers.group_by(customer => customer.source) {
+  var found = as_outages(everybodys.keys(), none)
+  groups = customers.group_by(customer => customer.source)
+  for source, members in groups {
+    invariant every outage: Outage {
+      found.has(outage)
+        == (is_possible(outage, customers, coverage)
+          and not (outage.source is some(name) and _rest.has(name)))
+    }
+
+    prove members == customers.filter(customer => customer.source == source)
     runs = suspect_runs(members, source, coverage).filter(run => not everybodys.has(run))
-    found.append(runs.map(run => Outage { first: run.first, last: run.last, source }))
+    added = as_outages(runs, source)
+    prove every outage: Outage {
+      added.has(outage) == (outage.source == source and is_possible(outage, customers, coverage))
+    }
+
+    found.append(added)
   }
 
   found.sorted_by(outage => (outage.first - outage.last, outage.first, outage.source else ""))
 }
 
+fn as_outages(runs: [Run], source: Text?) -> List<Outage> {
+  claim every outage: Outage {
+    result.has(outage)
+      == (outage.source == source and runs.has(Run { first: outage.first, last: outage.last }))
+  }
+
+  runs.map(run => Outage { first: run.first, last: run.last, source })
+}
+
 // `members` are the customers from `source`, or everybody if that's none.
 fn suspect_runs(members: [Customer], source: Text?, coverage: Coverage) -> List<Run> {
+  claim every run: Run {
+    result.has(run) == is_suspect(run, members, source, coverage)
+  }
+
   counts = daily_counts(members, coverage.through)
 
   // This spares each of many small sources a pass over the outages.
@@ -33,6 +68,16 @@ fn suspect_runs(members: [Customer], source: Text?, coverage: Coverage) -> List<
   listed = coverage.outages
     .filter(outage => if source is some(name) { outage.affects(name) } else { true })
     .map(outage => Run { first: outage.first, last: outage.last })
+  prove every day: Int {
+    covers(active, day) == (count_on(day, members, coverage.through) > 0)
+  }
+
+  prove every day: Int { covers(listed, day) == is_listed(day, source, coverage) }
+  prove every day: Int {
+    is_free(day, active + listed, first_sign_up, coverage.through)
+      == is_silent(day, members, source, coverage)
+  }
+
   gaps_in(active + listed, first_sign_up, coverage.through).filter(run => {
     [run.first - 2, run.first - 1, run.last + 1, run.last + 2].any(
       day => (counts.get(day) else 0) >= busy_count
@@ -43,9 +88,24 @@ fn suspect_runs(members: [Customer], source: Text?, coverage: Coverage) -> List<
 // Leaves out a customer's own sign-up day, since sign-up events may arrive while tracking is down.
 // A day that has no entry has a count of 0.
 fn daily_counts(members: [Customer], through: Day) -> Map<Int, Int> {
+  claim every day: Int { (result.get(day) else 0) == count_on(day, members, through) }
+  claim every _, count in result { count > 0 }
+
   var counts = Map<Int, Int>()
-  for member in members {
-    for day in member.active_days {
+  for at, member in members {
+    invariant every day: Int {
+      (counts.get(day) else 0) == count_on(day, members[..at], through)
+    }
+
+    for done, day in member.active_days {
+      invariant every other: Int {
+        (counts.get(other) else 0)
+          == count_on(other, members[..at], through) + Int(
+            member.signed_up < other <= through
+              and member.active_days[..done].any(each => each == other)
+          )
+      }
+
       if member.signed_up < day <= through { counts.increment(day) }
     }
   }
@@ -56,13 +116,64 @@ fn daily_counts(members: [Customer], through: Day) -> Map<Int, Int> {
 // Returns the whole runs of days after `start`, up to `last`, that nothing covers. It doesn't go a
 // day at a time, since a placeholder sign-up can put `start` two thousand years back.
 fn gaps_in(covered: [Run], start: Day, last: Day) -> List<Run> {
+  claim every run: Run { result.has(run) == is_gap(run, covered, start, last) }
+
   var gaps = List<Run>(), next = start + 1
-  for run in covered.sorted_by(run => run.first) {
+  in_order = covered.sorted_by(run => run.first)
+  for at, run in in_order {
+    invariant next > start and not is_free(next - 1, covered, start, last)
+    invariant every other in in_order[..at] { other.last < next }
+    invariant every gap: Run {
+      gaps.has(gap) == (gap.first < next and is_gap(gap, covered, start, last))
+    }
+
     if run.first > last { break }
+    prove every day in next..run.first { is_free(day, covered, start, last) }
+    proof only_gap(next, run.first - 1, covered, start, last)
     if next < run.first { gaps.push(Run { first: next, last: run.first - 1 }) }
     next = max(next, run.last + 1)
   }
 
+  proof only_gap(next, last, covered, start, last)
   if next <= last { gaps.push(Run { first: next, last }) }
   gaps
+}
+
+pub spec fn is_possible(outage: Outage, customers: [Customer], coverage: Coverage) -> Bool {
+  run = Run { first: outage.first, last: outage.last }
+  is_everybodys = is_suspect(run, customers, none, coverage)
+  source = outage.source else return is_everybodys
+  members = customers.filter(customer => customer.source == source)
+  is_suspect(run, members, source, coverage) and not is_everybodys
+}
+
+// It's a whole run of silent days, within two days of a count of 20 or more.
+spec fn is_suspect(run: Run, members: [Customer], source: Text?, coverage: Coverage) -> Bool {
+  (every day in run.first..=run.last { is_silent(day, members, source, coverage) })
+    and not is_silent(run.first - 1, members, source, coverage)
+    and not is_silent(run.last + 1, members, source, coverage)
+    and (count_on(run.first - 2, members, coverage.through) >= 20
+      or count_on(run.first - 1, members, coverage.through) >= 20
+      or count_on(run.last + 1, members, coverage.through) >= 20
+      or count_on(run.last + 2, members, coverage.through) >= 20)
+}
+
+spec fn is_silent(day: Int, members: [Customer], source: Text?, coverage: Coverage) -> Bool {
+  count_on(day, members, coverage.through) == 0
+    and members.any(member => member.signed_up < day)
+    and day <= coverage.through
+    and not is_listed(day, source, coverage)
+}
+
+spec fn is_listed(day: Int, source: Text?, coverage: Coverage) -> Bool {
+  any outage in coverage.outages {
+    outage.first <= day <= outage.last
+      and (source is none or outage.source is none or outage.source == source)
+  }
+}
+
+spec fn count_on(day: Int, members: [Customer], through: Day) -> Int {
+  members.count(
+    member => member.signed_up < day <= through and member.active_days.any(each => each == day)
+  )
 }
