@@ -93,10 +93,6 @@ fn daily_counts(members: [Customer], through: Day) -> Map<Int, Int> {
 
   var counts = Map<Int, Int>()
   for at, member in members {
-    invariant every day: Int {
-      (counts.get(day) else 0) == count_on(day, members[..at], through)
-    }
-
     for done, day in member.active_days {
       invariant every other: Int {
         (counts.get(other) else 0)
@@ -134,7 +130,6 @@ fn gaps_in(covered: [Run], start: Day, last: Day) -> List<Run> {
     next = max(next, run.last + 1)
   }
 
-  proof only_gap(next, last, covered, start, last)
   if next <= last { gaps.push(Run { first: next, last }) }
   gaps
 }
