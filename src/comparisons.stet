@@ -44,6 +44,18 @@ fn Snapshot.new(study: Study, cohort: Cohort, period: Period) -> Snapshot {
   Snapshot { label: study.label_of(cohort), by_source }
 }
 
+// Counts every member, so the caller has to choose days on which they were all tracked.
+fn Snapshot.on_days(study: Study, cohort: Cohort, days: [Period]) -> Snapshot {
+  var by_source = Map<Text, Retention>()
+  for member in cohort.members {
+    is_active = days.any(period => member.is_active_in(period))
+    edit counted = by_source.get_or_insert(member.source, Retention {})
+    counted = Retention { active: counted.active + Int(is_active), observed: counted.observed + 1 }
+  }
+
+  Snapshot { label: study.label_of(cohort), by_source }
+}
+
 fn Snapshot.hides(self, source: Str) -> Bool { @by_source.get(source)?.observed == 0 }
 
 fn Snapshot.retention_of(self, source: Str) -> Retention {
@@ -74,6 +86,20 @@ pub fn at_age(study: Study, age: Age) -> List<Comparison> {
   }
 
   found
+}
+
+// Compares two whole groups, by who was active on any of the days that are given for their group.
+pub fn on_days(
+  study: Study,
+  earlier: Cohort,
+  before: [Period],
+  later: Cohort,
+  after: [Period],
+) -> Comparison {
+  require earlier.members.size > 0, later.members.size > 0
+
+  compare(Snapshot.on_days(study, earlier, before), Snapshot.on_days(study, later, after))
+    else panic("both groups have members, and none is hidden")
 }
 
 // A source that's hidden in one group is left out of both. Otherwise its outage would look like a

@@ -30,3 +30,34 @@ test "one source's outage doesn't look like a change of mix" {
   expect found.map(summary) == ["2024-01 0.0, 2024-02 0.0", "2024-02 0.0, 2024-03 0.0"]
   expect found.all(comparison => comparison.is_partial())
 }
+
+fn days(first: Str, last: Str) -> Period {
+  Period { label: "", first: day(first), last: day(last) }
+}
+
+test "on chosen days, each member counts once, and other days don't count" {
+  everyone = [
+    customer("ads", "2024-01-10", ["2024-02-01", "2024-02-07", "2024-02-15"]),
+    customer("ads", "2024-01-10", ["2024-01-31", "2024-02-08", "2024-03-01"]),
+    customer("search", "2024-02-10", ["2024-03-21"]),
+    customer("ads", "2024-02-15", ["2024-02-15", "2024-03-22"]),
+  ]
+  study = Study(:month, everyone, Coverage { through: day("2024-03-31") })
+  before = [days("2024-02-01", "2024-02-07"), days("2024-02-15", "2024-02-21")]
+  after = [days("2024-03-01", "2024-03-07"), days("2024-03-15", "2024-03-21")]
+
+  found = on_days(study, study.cohorts[0], before, study.cohorts[1], after)
+  expect summary(found) == "2024-01 50.0, 2024-02 50.0"
+  expect found.sources == [
+    SourceChange {
+      source: "ads",
+      before: Retention { active: 1, observed: 2 },
+      after: Retention { active: 0, observed: 1 },
+    },
+    SourceChange {
+      source: "search",
+      before: Retention {},
+      after: Retention { active: 1, observed: 1 },
+    },
+  ]
+}
