@@ -1,6 +1,8 @@
 // Short ways for the tests to write their data.
 import time
+import ./cohorts { Retention }
 import ./customers { Customer, Roster }
+import ./mix { SourceChange }
 import ./periods { Day, Period }
 
 pub fn day(text: Str) -> Day {
@@ -18,4 +20,13 @@ pub fn customer(source: Str, signed_up: Str, active: [Str] = []) -> Customer {
   roster.sign_up("id", day(signed_up), source)
   for date in active { roster.record_activity("id", day(date)) }
   roster.by_id["id"]
+}
+
+// Each side is the number who were active, and the number who were observed.
+pub fn source_change(before: (Size, Size), after: (Size, Size)) -> SourceChange {
+  SourceChange {
+    source: "",
+    before: Retention { active: before.0, observed: before.1 },
+    after: Retention { active: after.0, observed: after.1 },
+  }
 }

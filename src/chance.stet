@@ -1,0 +1,44 @@
+// Says whether a change of behavior is more than chance would give.
+import ./mix { SourceChange }
+import ./percent { Percent }
+
+const min_group_size = 30
+
+pub type Verdict = too_few | worse | better | unclear
+
+pub data Judgment { margin: Percent, verdict: Verdict }
+
+// `behavior` is the printed figure, so that a reader can check the verdict against its row.
+pub fn judge(behavior: Percent, sources: [SourceChange]) -> Judgment {
+  (before, after) = mix.totals(sources)
+  margin = margin_of(sources)
+  verdict: Verdict = if min(before.observed, after.observed) < min_group_size {
+    :too_few
+  } else if behavior < -margin {
+    :worse
+  } else if behavior > margin {
+    :better
+  } else {
+    :unclear
+  }
+
+  Judgment { margin, verdict }
+}
+
+// Two standard errors of behavior, in percentage points, if no source's true rate has changed.
+fn margin_of(sources: [SourceChange]) -> Percent {
+  (before, after) = mix.totals(sources)
+  var variance = 0.0
+  for change in sources {
+    if change.before.observed == 0 or change.after.observed == 0 { continue }
+
+    size_before = F64(change.before.observed)
+    size_after = F64(change.after.observed)
+    weight = (size_before / F64(before.observed) + size_after / F64(after.observed)) / 2.0
+    rate = F64(change.before.active + change.after.active) / (size_before + size_after)
+    variance += weight * weight * rate * (1.0 - rate) * (1.0 / size_before + 1.0 / size_after)
+  }
+
+  tenths = (2000.0 * variance.sqrt()).round()
+  Percent.units(tenths.to_int(low: 0) else panic("the variance is between 0 and 1"))
+}
