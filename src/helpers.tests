@@ -1,6 +1,7 @@
 // Short ways for the tests to write their data.
 import time
 import ./cohorts { Retention }
+import ./coverage { Outage }
 import ./customers { Customer, Roster }
 import ./mix { SourceChange }
 import ./periods { Day, Period }
@@ -13,6 +14,10 @@ pub fn day(text: Str) -> Day {
 pub fn month(label: Str) -> Period {
   parsed = time.YearMonth.parse(label) else panic("a test's months are valid")
   Period { label, first: parsed.first_day().day_number(), last: parsed.last_day().day_number() }
+}
+
+pub fn outage(first: Str, last: Str, source: Text? = none) -> Outage {
+  Outage { first: day(first), last: day(last), source }
 }
 
 pub fn customer(source: Str, signed_up: Str, active: [Str] = []) -> Customer {

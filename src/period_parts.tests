@@ -1,9 +1,5 @@
 import ./coverage { Outage }
-import ./helpers { customer, day, month }
-
-fn outage(first: Str, last: Str, source: Text? = none) -> Outage {
-  Outage { first: day(first), last: day(last), source }
-}
+import ./helpers { customer, day, month, outage }
 
 fn usable_in_march(through: Str, outages: [Outage] = []) -> List<Part> {
   members = [customer("ads", "2024-02-05"), customer("search", "2024-02-06")]
