@@ -20,6 +20,7 @@ data Options {
   unit: Unit?,         // print only the weekly or the monthly tables
   periods: Age = 12,   // follow each group for N periods
   age: Age = 1,        // compare groups N periods after they signed up
+  verdict: Bool,       // in place of the usual tables, say whether each change is more than chance
 } where through.year >= 1, "--through is before the year 1"
 
 Options is cli.Cli {
@@ -67,9 +68,13 @@ fn run(options: Options) {
     }
 
     warn(warnings.silent_periods(study))
-    sections.push(report.retention_table(study, options.periods))
-    sections.push(report.movement_table(study))
-    sections.push(report.change_tables(study, options.age))
+    if options.verdict {
+      sections.push(report.verdict_tables(study, options.age))
+    } else {
+      sections.push(report.retention_table(study, options.periods))
+      sections.push(report.movement_table(study))
+      sections.push(report.change_tables(study, options.age))
+    }
   }
 
   io.with_stdout(add => add(sections.join("\n"))) catch e {
@@ -80,6 +85,12 @@ fn run(options: Options) {
 fn main() -> u8 {
   // Otherwise a second --outages would replace the first, whose outages would then look like drops.
   options = cli.read<Options>("retention", reject_repeats: true) catch e { return cli.report(e) }
+
+  // `reject_repeats` lets a flag be repeated, so this one is counted.
+  if options.verdict and Env.args().count(arg => arg == "--verdict") > 1 {
+    return cli.report(cli.invalid("retention", "--verdict was given twice"))
+  }
+
   if options.through >= time.date(Clock.now()) {
     return cli.report(cli.invalid("retention", "--through must be a day that's over, in UTC"))
   }

@@ -1,12 +1,18 @@
 // Lays out the tables as text.
 import unicode
+import ./chance { Verdict }
 import ./cohorts { Retention }
 import ./comparisons { Comparison }
 import ./figures { Figure }
-import ./mix
+import ./mix { Split }
 import ./movement { Move }
 import ./percent { Percent }
+import ./period_parts
+import ./periods { Unit }
 import ./study { Age, Study }
+import ./verdicts { Row }
+
+const nothing_to_compare = "No two groups can be compared at that age."
 
 pub fn retention_table(study: Study, max_age: Age) -> Text {
   ages = shown_ages(study, max_age)
@@ -73,19 +79,11 @@ pub fn movement_table(study: Study) -> Text {
 pub fn change_tables(study: Study, age: Age) -> Text {
   title = "Behavior or mix: changes in retention at {study.unit} +{age}, in percentage points"
   found = comparisons.at_age(study, age)
-  newest = found.last() else return "{title}\nNo two groups can be compared at that age.\n"
+  newest = found.last() else return "{title}\n{nothing_to_compare}\n"
 
   var rows: List<List<Text>> = [["Groups", "Before", "After", "Change", "Behavior", "Mix"]]
   for comparison in found {
-    split = comparison.split
-    rows.push([
-      label(comparison),
-      "{split.before}%",
-      "{split.after}%",
-      signed(split.after - split.before),
-      signed(split.behavior),
-      signed(split.mix),
-    ])
+    rows.push([label(comparison)] + split_cells(comparison.split))
   }
 
   var changes = section(title, rows)
@@ -93,7 +91,58 @@ pub fn change_tables(study: Study, age: Age) -> Text {
     changes.add("*: a source that an outage hid in one group is left out of both.\n")
   }
 
-  "{changes}\n{source_table(newest)}"
+  "{changes}\n{source_table(newest, "Retention")}"
+}
+
+fn split_cells(split: Split) -> List<Text> {
+  [
+    "{split.before}%",
+    "{split.after}%",
+    signed(split.after - split.before),
+    signed(split.behavior),
+    signed(split.mix),
+  ]
+}
+
+// Lists each verdict, and then the sources behind the newest that has figures.
+pub fn verdict_tables(study: Study, age: Age) -> Text {
+  title = "Verdict: the share active on the same days of {study.unit} +{age}"
+  found = verdicts.at_age(study, age)
+  if found.is_empty() { return "{title}\n{nothing_to_compare}\n" }
+
+  var rows: List<List<Text>> = [
+    ["Groups", "Days", "Before", "After", "Change", "Behavior", "Mix", "Margin", "Verdict"],
+  ]
+  for row in found { rows.push(verdict_cells(row, study.unit)) }
+
+  shown = section(title, rows)
+    + "The verdict is on Behavior alone. By chance, about one row in 20 goes beyond its Margin.\n"
+  some(:compared(newest)) = found.last_where(row => row is :compared(_)) else return shown
+  "{shown}\n{source_table(newest.comparison, "Active")}"
+}
+
+fn verdict_cells(row: Row, unit: Unit) -> List<Text> {
+  match row {
+    :open(group) => [group, "open"]
+    :outage(group) => [group, "outage"]
+    :compared(finding) => {
+      var cells: List<Text> = [
+        label(finding.comparison),
+        period_parts.describe(finding.parts, unit),
+      ]
+      cells.append(split_cells(finding.comparison.split))
+      cells.push("{finding.judgment.margin}")
+      cells.push(verdict_text(finding.judgment.verdict))
+      cells
+    }
+  }
+}
+
+table verdict_text(verdict: Verdict) -> Str {
+  :too_few => "too few"
+  :worse   => "worse"
+  :better  => "better"
+  :unclear => "unclear"
 }
 
 fn label(comparison: Comparison) -> Text {
@@ -101,10 +150,10 @@ fn label(comparison: Comparison) -> Text {
   "{comparison.earlier} to {comparison.later}{mark}"
 }
 
-fn source_table(comparison: Comparison) -> Text {
+fn source_table(comparison: Comparison, measure: Str) -> Text {
   (before, after) = mix.totals(comparison.sources)
   var rows: List<List<Text>> = [
-    ["Source", "Share before", "Share after", "Retention before", "Retention after"],
+    ["Source", "Share before", "Share after", "{measure} before", "{measure} after"],
   ]
   for change in comparison.sources {
     rows.push([
