@@ -736,6 +736,54 @@ test "a crowd's tables match the model at each age" (seed: Int) with scenarios {
   })
 }
 
+fn expect_verdicts_as_modeled(world: World, unit: Unit, age: Age) {
+  outcome = run_on(world, world.visits, "--by {unit} --age {age} --verdict")
+  if world.has_outage_of_unknown_source() {
+    expect outcome.stdout == ""
+    return
+  }
+
+  expect outcome.stderr == world.warnings(unit == :week)
+  modeled = world.verdict_rows(unit == :week, age)
+  sections = outcome.stdout.split_text("\n\n").list()
+  rows = rows_of(sections[0])
+  expect rows.size == modeled.size
+  for at, row in modeled { expect row.allowed.has(rows[at]) }
+  expect sections[0].contains("No two groups can be compared") == modeled.is_empty()
+
+  changes = modeled.filter_map(row => row.change)
+  expect sections.size == if changes.is_empty() { 1 } else { 2 }
+  if changes.last() is some(newest) {
+    sources = lines_of(sections[1])
+    expect sources[0] == "Sources: {newest.title}"
+    expect sources[2..] == newest.source_lines()
+  }
+}
+
+test "the verdicts match the model" (world: World, unit: Unit, age: SmallAge) with scenarios {
+  with_tool(() => expect_verdicts_as_modeled(world, unit, age))
+}
+
+test "the verdicts on groups of about 30 match the model" (seed: Int, unit: Unit) with scenarios {
+  world = World.shifting(seed, unit == :week)
+  with_tool(() => {
+    for age in 1..=2 { expect_verdicts_as_modeled(world, unit, age) }
+  })
+}
+
+test "duplicates, the order of rows and activity that tracking missed change no verdict" (
+  seed: Int,
+  unit: Unit,
+) with scenarios {
+  world = World.shifting(seed, unit == :week)
+  doubled = World { ..world, sign_ups: world.sign_ups.reversed() + world.sign_ups }
+  with_tool(() => {
+    printed = run_on(world, world.visits, "--verdict").stdout
+    expect run_on(doubled, world.visits.reversed() + world.visits, "--verdict").stdout == printed
+    expect run_on(world, world.tracked_visits(), "--verdict").stdout == printed
+  })
+}
+
 test "the warnings for patchy activity match the model" (seed: Int, unit: Unit) with scenarios {
   world = World.patchy(seed)
   with_tool(() => {

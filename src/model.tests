@@ -61,6 +61,29 @@ pub fn World.patchy(seed: Int) -> World {
   world
 }
 
+// Its groups have about 30 customers, and behave differently enough to get every verdict.
+pub fn World.shifting(seed: Int, is_weekly: Bool) -> World {
+  var rng = random.new(seed)
+  (spacing, last_day) = if is_weekly { (7, 25 + rng.below(15)) } else { (30, 65 + rng.below(36)) }
+  var world = World { sign_ups: [], visits: [], gaps: [], days_cut: 100 - last_day }
+  for group in 0..4 {
+    day = group * spacing
+    max_visits = 1 + rng.below(8)
+    source_count = 1 + rng.below(3)
+    for _ in 0..29 + rng.below(8) {
+      name = Name.numbered(u8(world.sign_ups.size))
+      world.sign_ups.push(SignUp { name, day, source: Source.all[rng.below(source_count)] })
+      for _ in 0..rng.below(max_visits + 1) {
+        visited = Offset.of(day + rng.below(3 * spacing)) else continue
+        world.visits.push(Visit { name, day: visited })
+      }
+    }
+  }
+
+  world.gaps = some_gaps(edit rng, last_day)
+  world
+}
+
 fn some_gaps(edit rng: random.Rng, last_day: Offset) -> List<Gap> {
   List.filled_by(rng.below(4), _ => Gap {
     first: rng.below(last_day + 1),
@@ -401,13 +424,16 @@ fn signed(amount: Int) -> Text {
 // Two numbers that are this close are taken to be a tie.
 const hair = 0.0001
 
-fn nearest(amount: F64) -> List<Int> {
-  [amount - hair, amount + hair].map(each => each.round().to_int() else panic("parts are small"))
+fn nearest(amount: F64, tolerance: F64 = hair) -> List<Int> {
+  [amount - tolerance, amount + tolerance].map(
+    each => each.round().to_int() else panic("parts are small")
+  )
 }
 
 // The smaller part is rounded, and the larger takes the rest. That allows just one row, unless the
-// parts are the same size or the smaller is halfway between two tenths.
-pub fn Change.allowed_rows(self) -> List<Text> {
+// parts are the same size or the smaller is halfway between two tenths. Returns each behavior
+// that's allowed, with the cells from Before to Mix.
+fn Change.allowed_splits(self) -> List<(Int, Text)> {
   (_, first_before, first_after) = @parts[0]
   from = tenths(@parts.sum(((_, before, _)) => before.active), first_before.whole)
   to = tenths(@parts.sum(((_, _, after)) => after.active), first_after.whole)
@@ -419,8 +445,12 @@ pub fn Change.allowed_rows(self) -> List<Text> {
     behaviors.append(nearest(mix).map(rounded => to - from - rounded))
   }
 
-  start = "{@title} {percentage(from)} {percentage(to)} {signed(to - from)}"
-  behaviors.map(part => "{start} {signed(part)} {signed(to - from - part)}")
+  start = "{percentage(from)} {percentage(to)} {signed(to - from)}"
+  behaviors.map(part => (part, "{start} {signed(part)} {signed(to - from - part)}"))
+}
+
+pub fn Change.allowed_rows(self) -> List<Text> {
+  @allowed_splits().map(((_, cells)) => "{@title} {cells}")
 }
 
 pub fn Change.source_lines(self) -> List<Text> {
@@ -435,4 +465,87 @@ pub fn Change.source_lines(self) -> List<Text> {
   }
 
   lines
+}
+
+// The ways in which one row of --verdict may be printed, and the change behind it, if any.
+pub data VerdictRow { allowed: List<Text>, change: Change? = none }
+
+pub fn World.verdict_rows(self, is_weekly: Bool, age: Int) -> List<VerdictRow> {
+  groups = @groups(is_weekly, age)
+  var rows = List<VerdictRow>()
+  for at, later in groups {
+    if at == 0 or not @has_begun(later.span) { continue }
+
+    possible = groups[..at].filter_map(earlier => @verdict_row(earlier, later, is_weekly))
+    first_part_ends = later.span.days[if is_weekly { 0 } else { 6 }]
+    reason = if date(first_part_ends) > @through() { "open" } else { "outage" }
+    rows.push(possible.last() else VerdictRow { allowed: ["{later.label} {reason}"] })
+  }
+
+  rows
+}
+
+// Returns the days of a group's usable parts, counting its period's first day as 1.
+fn World.usable_days(self, group: Group, is_weekly: Bool) -> List<Int> {
+  parts: List<List<Int>> = if is_weekly {
+    [[1], [2], [3], [4], [5], [6], [7]]
+  } else {
+    [1, 8, 15, 22].map(first => List.filled_by(7, at => first + at))
+  }
+
+  is_tracked = group.span.days.map(day => group.members.all(who => @was_tracked(day, who.source)))
+  parts.filter(days => days.all(day => is_tracked[day - 1])).flat_map(days => days)
+}
+
+fn Group.on(self, days: [Int]) -> Group {
+  Group { ..self, span: Span { label: @span.label, days: days.map(day => @span.days[day - 1]) } }
+}
+
+fn World.verdict_row(self, earlier: Group, later: Group, is_weekly: Bool) -> VerdictRow? {
+  usable_later = @usable_days(later, is_weekly)
+  days = @usable_days(earlier, is_weekly).filter(day => usable_later.has(day))
+  if days.is_empty() { return none }
+
+  change = @change(earlier.on(days), later.on(days)) else panic("nobody is hidden on those days")
+  is_small = earlier.members.size < 30 or later.members.size < 30
+  start = "{change.title} {day_list(days, is_weekly)}"
+  var allowed = List<Text>()
+  for (behavior, cells) in change.allowed_splits() {
+    for margin in nearest(change.margin(), tolerance: 0.00001) {
+      word = if is_small { "too few" } else { verdict(behavior, margin) }
+      allowed.push("{start} {cells} {margin / 10}.{margin % 10} {word}")
+    }
+  }
+
+  VerdictRow { allowed, change }
+}
+
+// It's in tenths of a point, and not rounded.
+fn Change.margin(self) -> F64 {
+  var sum = 0.0
+  for (_, before, after) in @parts.filter(each => each.1.size > 0 and each.2.size > 0) {
+    w = (before.share() + after.share()) / 2.0
+    p = F64(before.active + after.active) / F64(before.size + after.size)
+    sum += w.powi(2) * p * (1.0 - p) * (1.0 / F64(before.size) + 1.0 / F64(after.size))
+  }
+
+  10.0 * 200.0 * sum.sqrt()
+}
+
+fn verdict(behavior: Int, margin: Int) -> Str {
+  if behavior.abs() <= margin { "unclear" } else if behavior < 0 { "worse" } else { "better" }
+}
+
+fn day_list(days: [Int], is_weekly: Bool) -> Text {
+  var listed = ""
+  for day in days {
+    name: Text = if is_weekly { "MonTueWedThuFriSatSun"[3 * day - 3..3 * day] } else { "{day}" }
+    if not days.has(day - 1) {
+      listed.add(",{name}")
+    } else if not days.has(day + 1) {
+      listed.add("-{name}")
+    }
+  }
+
+  listed[1..]
 }
