@@ -1,5 +1,5 @@
 // Says whether a change of behavior is more than chance would give.
-import ./mix { SourceChange }
+import ./mix { SourceChange, size_after, size_before }
 import ./percent { Percent }
 
 const min_group_size = 30
@@ -10,6 +10,12 @@ pub data Judgment { margin: Percent, verdict: Verdict }
 
 // `behavior` is the printed figure, so that a reader can check the verdict against its row.
 pub fn judge(behavior: Percent, sources: [SourceChange]) -> Judgment {
+  spec is_enough = size_before(sources) >= 30 and size_after(sources) >= 30
+  claim result.margin >= 0
+  claim (result.verdict == :too_few) == not is_enough
+  claim (result.verdict == :worse) == (is_enough and behavior.units < -result.margin.units)
+  claim (result.verdict == :better) == (is_enough and behavior > result.margin)
+
   (before, after) = mix.totals(sources)
   margin = margin_of(sources)
   verdict: Verdict = if min(before.observed, after.observed) < min_group_size {

@@ -79,9 +79,11 @@ pub fn split(sources: [SourceChange]) -> Split? {
   rounded(before, after, behavior, mix, is_same_mix)
 }
 
-spec fn size_before(sources: [SourceChange]) -> Int { sources.sum(each => each.before.observed) }
+pub spec fn size_before(sources: [SourceChange]) -> Int {
+  sources.sum(each => each.before.observed)
+}
 
-spec fn size_after(sources: [SourceChange]) -> Int { sources.sum(each => each.after.observed) }
+pub spec fn size_after(sources: [SourceChange]) -> Int { sources.sum(each => each.after.observed) }
 
 spec fn billionths(part: Int, whole: Int) -> Int {
   if whole > 0 { part * 1_000_000_000 / whole } else { 0 }

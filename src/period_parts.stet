@@ -18,12 +18,18 @@ table part_length(unit: Unit) -> Int {
 }
 
 pub fn days_of(part: Part, unit: Unit, period: Period) -> Period {
+  claim every day: Int { result.has(day) == is_in_part(day, part, unit, period) }
+
   first = period.first + part * part_length(unit)
   Period { label: period.label, first, last: first + part_length(unit) - 1 }
 }
 
 // Returns the parts in which every member was tracked on every day, in order.
 pub fn usable(members: [Customer], unit: Unit, period: Period, coverage: Coverage) -> List<Part> {
+  claim every part: Part {
+    result.has(part) == is_usable(part, members, unit, period, coverage)
+  }
+
   var parts = List<Part>()
   for part in 0..part_count(unit) {
     days = days_of(part, unit, period)
@@ -32,6 +38,27 @@ pub fn usable(members: [Customer], unit: Unit, period: Period, coverage: Coverag
   }
 
   parts
+}
+
+pub spec fn is_in_part(day: Int, part: Int, unit: Unit, period: Period) -> Bool {
+  match unit {
+    :week => day - period.first == part
+    :month => 7 * part <= day - period.first < 7 * part + 7
+  }
+}
+
+pub spec fn is_usable(
+  part: Int,
+  members: [Customer],
+  unit: Unit,
+  period: Period,
+  coverage: Coverage,
+) -> Bool {
+  (unit == :week or part < 4) and every member in members {
+    every day: Int {
+      if is_in_part(day, part, unit, period) { coverage.tracks(day, member.source) }
+    }
+  }
 }
 
 // Lists the days of parts that are in order, and joins neighbors, as in "1-7,15-28".
