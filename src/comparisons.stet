@@ -2,7 +2,7 @@
 import ./cohorts { Cohort, Retention }
 import ./coverage { Coverage }
 import ./customers { Customer }
-import ./mix { SourceChange, Split }
+import ./mix { SourceChange, Split, size_after, size_before }
 import ./periods { Period }
 import ./study { Age, Study }
 
@@ -46,8 +46,15 @@ fn Snapshot.new(study: Study, cohort: Cohort, period: Period) -> Snapshot {
 
 // Counts every member, so the caller has to choose days on which they were all tracked.
 fn Snapshot.on_days(study: Study, cohort: Cohort, days: [Period]) -> Snapshot {
+  claim result.label == study.label_of(cohort) and result.counts(cohort, days)
+
   var by_source = Map<Text, Retention>()
-  for member in cohort.members {
+  for at, member in cohort.members {
+    invariant every source: Text {
+      by_source.has(source) == cohort.members[..at].any(other => other.source == source)
+        and is_count_of(by_source.get(source) else Retention {}, source, cohort.members[..at], days)
+    }
+
     is_active = days.any(period => member.is_active_in(period))
     edit counted = by_source.get_or_insert(member.source, Retention {})
     counted = Retention { active: counted.active + Int(is_active), observed: counted.observed + 1 }
@@ -97,9 +104,14 @@ pub fn on_days(
   after: [Period],
 ) -> Comparison {
   require earlier.members.size > 0, later.members.size > 0
+  claim result.earlier == study.label_of(earlier) and result.later == study.label_of(later)
+  claim result.counts_everybody(earlier, before, later, after)
 
-  compare(Snapshot.on_days(study, earlier, before), Snapshot.on_days(study, later, after))
-    else panic("both groups have members, and none is hidden")
+  first = Snapshot.on_days(study, earlier, before)
+  second = Snapshot.on_days(study, later, after)
+  found = compare(first, second) else panic("both groups have members, and none is hidden")
+  proof nobody_is_left_out(found, first, earlier, before, second, later, after)
+  found
 }
 
 // A source that's hidden in one group is left out of both. Otherwise its outage would look like a
@@ -193,4 +205,41 @@ spec fn is_retention_of(retention: Retention, source: Str, cohort: Cohort, perio
   retention.observed == cohort.members.count(member => member.source == source)
     and retention.active
       == cohort.members.count(member => member.source == source and member.is_active_in(period))
+}
+
+// No source is left out, and each member counts once, both in their source and in the totals.
+pub spec fn Comparison.counts_everybody(
+  self,
+  earlier: Cohort,
+  before: [Period],
+  later: Cohort,
+  after: [Period],
+) -> Bool {
+  @hidden.is_empty()
+    and mix.split(@sources) == @split
+    and @sources.all_distinct(change => change.source)
+    and (every source: Text {
+      @sources.any(change => change.source == source)
+        == (has_source(earlier, source) or has_source(later, source))
+    })
+    and (every change in @sources {
+      is_count_of(change.before, change.source, earlier.members, before)
+        and is_count_of(change.after, change.source, later.members, after)
+    })
+    and size_before(@sources) == earlier.members.size
+    and size_after(@sources) == later.members.size
+    and @sources.sum(each => each.before.active)
+      == earlier.members.count(member => is_active_on(member, before))
+    and @sources.sum(each => each.after.active)
+      == later.members.count(member => is_active_on(member, after))
+}
+
+spec fn is_count_of(counted: Retention, source: Str, members: [Customer], days: [Period]) -> Bool {
+  counted.observed == members.count(member => member.source == source)
+    and counted.active
+      == members.count(member => member.source == source and is_active_on(member, days))
+}
+
+spec fn is_active_on(member: Customer, days: [Period]) -> Bool {
+  days.any(period => member.is_active_in(period))
 }

@@ -1,4 +1,4 @@
-// How the claim of `at_age` follows from what each snapshot holds.
+// How the claims of `at_age` and `on_days` follow from what each snapshot holds.
 part of comparisons
 
 spec fn Snapshot.shows(self, cohort: Cohort, period: Period, coverage: Coverage) -> Bool {
@@ -82,4 +82,103 @@ proof fn fairness(
   claim comparison.is_fair(study, age)
 
   prove comparison.compares(study.cohorts[earlier_at], study.cohorts[later_at], study, age)
+}
+
+spec fn Snapshot.counts(self, cohort: Cohort, days: [Period]) -> Bool {
+  every source: Text {
+    @by_source.has(source) == has_source(cohort, source)
+      and not @hides(source)
+      and is_count_of(@retention_of(source), source, cohort.members, days)
+  }
+}
+
+proof fn nobody_is_left_out(
+  found: Comparison,
+  first: Snapshot,
+  earlier: Cohort,
+  before: [Period],
+  second: Snapshot,
+  later: Cohort,
+  after: [Period],
+) {
+  require first.counts(earlier, before), second.counts(later, after)
+  require found.is_between(first, second)
+  claim found.counts_everybody(earlier, before, later, after)
+
+  prove if found.hidden.size > 0 { found.hidden.has(found.hidden[0]) }
+  prove found.hidden.is_empty()
+
+  whole_group(found.sources, change => change.before, earlier, before)
+  whole_group(found.sources, change => change.after, later, after)
+}
+
+proof fn whole_group(
+  sources: [SourceChange],
+  side: fn(SourceChange) -> Retention,
+  cohort: Cohort,
+  days: [Period],
+) {
+  require sources.all_distinct(change => change.source)
+  require every change in sources {
+    is_count_of(side(change), change.source, cohort.members, days)
+  }
+
+  require every source: Text {
+    if has_source(cohort, source) { is_listed(source, sources) }
+  }
+
+  claim sources.sum(change => side(change).observed) == cohort.members.size
+  claim sources.sum(change => side(change).active)
+    == cohort.members.count(member => is_active_on(member, days))
+
+  prove every member in cohort.members { is_listed(member.source, sources) } by {
+    prove has_source(cohort, member.source)
+  }
+
+  sources_add_up(sources, side, cohort.members, days)
+}
+
+// The counts for different sources add up to the count for the members from any of them.
+proof fn sources_add_up(
+  sources: [SourceChange],
+  side: fn(SourceChange) -> Retention,
+  members: [Customer],
+  days: [Period],
+) {
+  require sources.all_distinct(change => change.source)
+  require every change in sources { is_count_of(side(change), change.source, members, days) }
+  claim sources.sum(change => side(change).observed)
+    == members.count(member => is_listed(member.source, sources))
+  claim sources.sum(change => side(change).active)
+    == members.count(member => is_listed(member.source, sources) and is_active_on(member, days))
+
+  last = sources.last() else return
+  others = sources[..sources.size - 1]
+  sources_add_up(others, side, members, days)
+  counts_add_up(
+    members,
+    member => is_listed(member.source, others),
+    member => member.source == last.source,
+    member => is_listed(member.source, sources),
+  )
+  counts_add_up(
+    members,
+    member => is_listed(member.source, others) and is_active_on(member, days),
+    member => member.source == last.source and is_active_on(member, days),
+    member => is_listed(member.source, sources) and is_active_on(member, days),
+  )
+}
+
+spec fn is_listed(source: Str, sources: [SourceChange]) -> Bool {
+  sources.any(change => change.source == source)
+}
+
+proof fn counts_add_up(
+  members: [Customer],
+  one: fn(Customer) -> Bool,
+  other: fn(Customer) -> Bool,
+  either: fn(Customer) -> Bool,
+) {
+  require every member in members { Int(one(member)) + Int(other(member)) == Int(either(member)) }
+  claim members.count(one) + members.count(other) == members.count(either)
 }
