@@ -10,11 +10,7 @@ pub data Judgment { margin: Percent, verdict: Verdict }
 
 // `behavior` is the printed figure, so that a reader can check the verdict against its row.
 pub fn judge(behavior: Percent, sources: [SourceChange]) -> Judgment {
-  spec is_enough = size_before(sources) >= 30 and size_after(sources) >= 30
-  claim result.margin >= 0
-  claim (result.verdict == :too_few) == not is_enough
-  claim (result.verdict == :worse) == (is_enough and behavior.units < -result.margin.units)
-  claim (result.verdict == :better) == (is_enough and behavior > result.margin)
+  claim result.fits(behavior, sources)
 
   (before, after) = mix.totals(sources)
   margin = margin_of(sources)
@@ -29,6 +25,15 @@ pub fn judge(behavior: Percent, sources: [SourceChange]) -> Judgment {
   }
 
   Judgment { margin, verdict }
+}
+
+// The verdict follows from the groups' sizes, the behavior and the margin, which isn't negative.
+pub spec fn Judgment.fits(self, behavior: Percent, sources: [SourceChange]) -> Bool {
+  is_enough = size_before(sources) >= 30 and size_after(sources) >= 30
+  @margin >= 0
+    and (@verdict == :too_few) == (not is_enough)
+    and (@verdict == :worse) == (is_enough and behavior.units < -@margin.units)
+    and (@verdict == :better) == (is_enough and behavior > @margin)
 }
 
 // Two standard errors of behavior, in percentage points, if no source's true rate has changed.

@@ -115,7 +115,7 @@ spec fn is_close(shown: Percent, sum: Int, source_count: Int) -> Bool {
     <= 3_000_000_000_000_000 + 4_000_000_000 * source_count
 }
 
-spec fn behaves_the_same(change: SourceChange) -> Bool {
+pub spec fn behaves_the_same(change: SourceChange) -> Bool {
   change.before.active * change.after.observed == change.after.active * change.before.observed
 }
 
