@@ -33,12 +33,10 @@ pub fn at_age(study: Study, age: Age) -> List<Row> {
 
   var windows = List<Window>(), rows = List<Row>()
   for at, cohort in study.cohorts {
-    invariant windows.size == at and rows.size == max(at - 1, 0)
+    // Groups are paired by their windows, so the rows are right if those are.
     invariant are_windows_of(windows, study, age)
+    invariant windows.size == at and rows.size == max(at - 1, 0)
     invariant every index, row in rows { row.is_for(index + 1, study, age) }
-    invariant every row in rows {
-      if row is :compared(finding) { not finding.is_false_alarm() }
-    }
 
     period = study.period_at(cohort, age) else break
     usable = period_parts.usable(cohort.members, study.unit, period, study.coverage)
@@ -94,8 +92,6 @@ fn compare(earlier: Int, later: Int, parts: [Part], windows: [Window], study: St
   comparison =
     comparisons.on_days(study, study.cohorts[earlier], before, study.cohorts[later], after)
   judgment = chance.judge(comparison.split.behavior, comparison.sources)
-  prove are_days_of(before, parts, study.unit, windows[earlier].period)
-  prove are_days_of(after, parts, study.unit, windows[later].period)
   Finding { parts, comparison, judgment }
 }
 

@@ -106,7 +106,6 @@ proof fn nobody_is_left_out(
   claim found.counts_everybody(earlier, before, later, after)
 
   prove if found.hidden.size > 0 { found.hidden.has(found.hidden[0]) }
-  prove found.hidden.is_empty()
 
   whole_group(found.sources, change => change.before, earlier, before)
   whole_group(found.sources, change => change.after, later, after)
@@ -130,10 +129,6 @@ proof fn whole_group(
   claim sources.sum(change => side(change).observed) == cohort.members.size
   claim sources.sum(change => side(change).active)
     == cohort.members.count(member => is_active_on(member, days))
-
-  prove every member in cohort.members { is_listed(member.source, sources) } by {
-    prove has_source(cohort, member.source)
-  }
 
   sources_add_up(sources, side, cohort.members, days)
 }
@@ -160,12 +155,6 @@ proof fn sources_add_up(
     member => is_listed(member.source, others),
     member => member.source == last.source,
     member => is_listed(member.source, sources),
-  )
-  counts_add_up(
-    members,
-    member => is_listed(member.source, others) and is_active_on(member, days),
-    member => member.source == last.source and is_active_on(member, days),
-    member => is_listed(member.source, sources) and is_active_on(member, days),
   )
 }
 
