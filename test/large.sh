@@ -24,3 +24,12 @@ cmp once twice
 "$PROGRAM" signups.csv activity.csv --through 2021-03-10 --by month > unlisted 2> warnings
 grep -q 'possible outage from 2020-11-09 to 2020-11-27 for everybody$' warnings
 grep -q 'possible outage from 2021-01-12 to 2021-01-14 for the source referral$' warnings
+
+# With --verdict, neither outage loses a month, and March's first week is compared already.
+"$PROGRAM" signups.csv activity.csv --outages outages.csv --through 2021-03-10 --verdict > verdicts
+grep -Eq '^2020-09 to 2020-10 +1-7 ' verdicts
+grep -Eq '^2020-12 to 2021-01 +1-7,15-28 .* unclear$' verdicts
+grep -Eq '^2021-01 to 2021-02 +1-7 ' verdicts
+
+"$PROGRAM" signups.csv doubled.csv --outages outages.csv --through 2021-03-10 --verdict > twice
+cmp verdicts twice
