@@ -1,7 +1,8 @@
 # Notes
 
 ## Open questions about the spec
-None.
+- **Should `--verdict` allow for the length of the sign-up month?** It doesn't. February's customers are 1.5 days newer on March 1 than March's are on April 1, and newer customers are more active. With 125,000 made-up sign-ups a month and no change in behavior, that moved Behavior by up to 1.2 points, and 5 of 7 monthly rows were `worse` or `better`. Weeks aren't affected.
+- **Should rounding alone be able to give a verdict?** It can, because the verdict goes by the printed figures. With 20,000 customers in each group, 10 active and then 9 are printed as 0.1% and 0.0%, with a Margin of 0.0, which is `worse`. A Margin of at least 0.1 would prevent that.
 
 ## Rules that must always hold
 1. A week or month that isn't over, or in which tracking was down, never counts as a customer leaving.

@@ -49,6 +49,42 @@ search         71.9%        30.5%     66.6% of 2554    64.1% of 1298
 ```
 Leaving out referrals, which an outage hid, January's group is 17.0 points down, but 15.7 of them come from having more sign-ups from ads. The split is Kitagawa's, and doesn't say whether a change is more than chance.
 
+## Is a drop real?
+`--verdict` compares groups on the same days of their periods, and allows for chance. So it needn't wait for a month to end, and an outage loses only part of one.
+
+    tmp/main tmp/demo/signups.csv tmp/demo/activity.csv --outages tmp/demo/outages.csv --through 2021-03-10 --by month --verdict
+
+```text
+Verdict: the share active on the same days of month +1
+Groups                   Days  Before  After  Change  Behavior    Mix  Margin  Verdict
+2020-08 to 2020-09       1-28   59.8%  60.7%    +0.9      +0.9    0.0     1.8  unclear
+2020-09 to 2020-10        1-7   29.3%  28.8%    -0.5      -0.7   +0.2     1.8  unclear
+2020-10 to 2020-11        1-7   28.8%  30.6%    +1.8      +1.7   +0.1     1.8  unclear
+2020-11 to 2020-12  1-7,15-28   53.3%  53.5%    +0.2      +0.8   -0.6     1.9  unclear
+2020-12 to 2021-01  1-7,15-28   53.5%  37.9%   -15.6      -0.1  -15.5     2.0  unclear
+2021-01 to 2021-02        1-7   21.2%  22.1%    +0.9      +0.9    0.0     1.6  unclear
+The verdict is on Behavior alone. By chance, about one row in 20 goes beyond its Margin.
+
+Sources: 2021-01 to 2021-02
+Source    Share before  Share after  Active before   Active after
+ads              59.1%        59.1%  13.4% of 2956  14.0% of 2954
+referral         14.9%        15.6%   34.6% of 746   36.3% of 779
+search           26.0%        25.3%  31.4% of 1298  32.3% of 1267
+```
+January's fall of 15.6 points is nearly all mix, and the 0.1 from behavior is well within the margin. February's group already has a figure, from March 1 to 7.
+
+A week's parts are its seven days, and a month's are days 1-7, 8-14, 15-21 and 22-28. A group can use a part if it's over, and no outage in it applies to any member. Each group is compared with the latest earlier one that shares such a part, on all that they share. If there's none, its row says `open` until its first part is over, and then `outage`.
+
+Margin is two standard errors of Behavior. The verdict is `worse` or `better` if the printed Behavior goes beyond it, `unclear` if not, and `too few` if either group has under 30 customers.
+
+Its limits:
+- `unclear` doesn't mean unchanged. A real change may be too small to tell from chance.
+- Holidays aren't allowed for.
+- Nor is the length of a month. Those who sign up in a short one are a little newer in the next, which can give `worse` or `better` in very large groups.
+- Before and After count who was active on the listed days. They don't mean that the others left, and rows with different days can't be compared.
+- A source that's in only one of the groups counts wholly as mix, so renaming a source hides a change in its behavior.
+- If almost nobody or almost everybody in a large group is active, Margin can round to 0.0, and then rounding alone can give a verdict.
+
 ## Your own data
 Each file is CSV in UTF-8 with a header, and other columns are ignored. A date is `2021-01-31`, or an RFC 3339 timestamp, which counts on its day in UTC. Sources are put in lower case, by Unicode's rules, and customer ids keep their case.
 
@@ -61,6 +97,7 @@ Each file is CSV in UTF-8 with a header, and other columns are ignored. A date i
 | `--by week`, `--by month` | Prints just those tables, and not both. Weeks are ISO weeks. |
 | `--periods N` | Follows each group for N periods. The default is 12. |
 | `--age N` | Compares groups N periods after they signed up. The default is 1. |
+| `--verdict` | Prints the verdicts in place of the usual tables. `--periods` then has no effect. |
 
 The tool takes `--through` and the outages at their word. It warns if activity stops before `--through`, if an observed period has none at all, or if an id has no sign-up. It also warns of possible outages, on standard error:
 
@@ -79,10 +116,13 @@ The ten longest are printed, and any others are counted. This misses gaps in thi
 - Sorting and grouping lose nobody and double nobody. Each customer is in exactly one starting group, that of their sign-up, and counts at most once in a period.
 - A retention cell is about the period that many places after the group's own. It has a figure exactly when every member was tracked on every day of it, and is `open` exactly when it has begun and isn't over. Only those who did nothing in it lower the figure.
 - A movement row counts each earlier customer once. They stay, lapse, return or are still away exactly when both periods were fully observed and show that. `Kept` is `open` or `outage` exactly when the period isn't over or somebody was unobserved.
-- A comparison sets a group beside an earlier one at the same age. A source that's hidden in either is left out of both, exactly those sources are listed as hidden, and every other member is counted once. Which groups are paired, and that none is skipped, is only tested.
+- Without `--verdict`, a comparison sets a group beside an earlier one at the same age. A source that's hidden in either is left out of both, exactly those sources are listed as hidden, and every other member is counted once. Which groups are paired, and that none is skipped, is only tested.
 - Behavior and mix add up to the change that's shown. If no source's retention changed, behavior is 0, and if no source's share changed, mix is 0. A source that's in only one of the groups counts wholly as mix.
 - Each is within 0.15 points of Kitagawa's formula, taken with shares and rates to nine places, plus 0.0000002 points for each source.
 - A percentage is rounded to the nearest tenth.
+- With `--verdict`, each group but the first gets a row, oldest first, exactly when its period has begun. It's compared with the latest earlier group that shares a usable part, on exactly the parts that they share, and otherwise is `open` or `outage` as above.
+- On such a row's days, every member of each group was tracked. Each counts once, in their source and in the totals, and is active exactly if they were on one of those days. No source is left out.
+- The verdict follows from the groups' sizes, Behavior and Margin as above. If no source's share of active customers changed, it's never `worse` or `better`. Margin isn't negative, but its value is only tested.
 - The warning that activity stops early is raised exactly when customers have records before the `--through` day and none on it.
 - The possible outages that are found are exactly those that the rule above gives, and none of them is already listed. Their order, that none comes twice, and the cut after ten are only tested.
 
@@ -90,6 +130,6 @@ The proofs are about calls that return, so they don't rule out a crash.
 
 **Checked on every run:** Python's periods have no gap or overlap, and reach every sign-up and `--through`. It's proved that periods which pass have each of those days exactly once.
 
-**Only tested:** that those periods are the real weeks and months, reading the files and the options and handing them to the proved code, the pairing of groups, printing the `*` mark and the hidden sources in order, which part takes the rounding, the shares in the Sources table, the warnings of unknown ids and of empty periods, printing the warnings, and putting the numbers in their rows and columns. All four printed tables and the warnings are compared with a slow model (src/model.tests), on generated data and at ages 1 to 5.
+**Only tested:** that those periods are the real weeks and months, reading the files and the options and handing them to the proved code, the pairing of groups without `--verdict`, the wording of Days, printing the `*` mark and the hidden sources in order, which part takes the rounding, the shares in the Sources table, the warnings of unknown ids and of empty periods, printing the warnings, and putting the numbers in their rows and columns. All four printed tables and the warnings are compared with a slow model (src/model.tests), on generated data and at ages 1 to 5. So are the two tables of `--verdict`, at ages 1 to 4.
 
-A million customers with three million records over eight months take about 4 seconds and 350 MB. The time grows with customers times weeks, and faster if an outage lasts for years: ten years with 3,000 sources, nine of them under an outage, take about a minute.
+A million customers with three million records over eight months take about 4 seconds and 350 MB. The time grows with customers times weeks, and faster if an outage lasts for years: ten years with 3,000 sources, nine of them under an outage, take about a minute. With `--verdict`, each of those takes about 2 seconds.
