@@ -1,8 +1,7 @@
 # Notes
 
 ## Open questions about the spec
-- **Should `--verdict` allow for the length of the sign-up month?** It doesn't. February's customers are 1.5 days newer on March 1 than March's are on April 1, and newer customers are more active. With 125,000 made-up sign-ups a month and no change in behavior, that moved Behavior by up to 1.2 points, and 5 of 7 monthly rows were `worse` or `better`. Weeks aren't affected.
-- **Should rounding alone be able to give a verdict?** It can, because the verdict goes by the printed figures. With 20,000 customers in each group, 10 active and then 9 are printed as 0.1% and 0.0%, with a Margin of 0.0, which is `worse`. A Margin of at least 0.1 would prevent that.
+- **Should two records with the same customer and the same plain date be two visits?** They're one. The ticket for `--min-visits` says that visits are the records, and that a day may have several, but SPEC.md says that duplicate records change nothing (rule 4), and nothing tells such a pair from a duplicate. So several visits in a day need timestamps, and in a file of plain dates N counts days. Other columns are still ignored. A column that identifies each visit could tell them apart.
 
 ## Rules that must always hold
 1. A week or month that isn't over, or in which tracking was down, never counts as a customer leaving.
@@ -17,6 +16,8 @@
 10. A row of `--verdict` rests only on the days that it lists, and on those every member of both groups was tracked, each in their own group's period. Activity on any other day never changes it.
 11. Each member of the two groups counts exactly once in such a row, however many records they have.
 12. A different mix of sources alone is never called `worse` or `better`.
+13. Raising `--min-visits` never raises a figure in the retention table.
+14. `--min-visits` never changes which cells and rows say `open` or `outage`.
 
 ## Other rules
 - Days are UTC days. For another zone, give plain dates in that zone.
@@ -24,6 +25,9 @@
 - A customer with several sign-ups keeps the earliest, and only the day counts. On the same day, the source that sorts first wins.
 - A placeholder sign-up date, such as 0001-01-01, is taken as real.
 - Activity before a customer's sign-up changes no figure.
+- In every table, a customer is active in their starting period, and in any other in which they made at least `--min-visits` visits. With `--verdict`, it takes that many over all of the row's days together. No warning depends on it.
+- Each record is a visit, unless it's a duplicate: it has the same customer as another, and the same plain date or the same moment, to the nanosecond, in any zone. A plain date and a timestamp are two visits, even at midnight.
+- If `--min-visits` is above 1, the output begins with `Active means at least N visits.` and a blank line, once for the whole run.
 - The warning that activity stops early comes when there's activity before the `--through` day and none on it, whatever comes after. So a quiet last day sets it off too.
 - Possible outages are printed once, whatever `--by` says, after the warning that activity stops early and before those of empty weeks and months. The longest comes first, then the earliest, then everybody's, then the sources' by name.
 - A sign-up after `--through` still joins its starting group, and is counted as new if its period has begun.
@@ -42,8 +46,9 @@
 - Of behavior and mix, the smaller is rounded and the larger takes the rest, so it may be off by 0.15 points.
 - `--verdict` cuts a week into its seven days, and a month into days 1-7, 8-14, 15-21 and 22-28. A part is usable for a group if none of its days is after `--through`, or in an outage that applies to any member.
 - With `--verdict`, each group but the first gets a row once its period has begun. It's compared with the latest earlier group that shares a usable part, on all that they share. If there's none, the row says `open` if its first part isn't over, or else `outage`, even if the outage was the earlier groups'.
-- Margin is 200 times the square root of the sum of w² × p × (1 − p) × (1/m + 1/n), to the nearest tenth. The sum is over the sources in both groups: m and n are a source's customers, w is the mean of its shares, and p is the share of those m + n who were active.
+- Margin is 200 times the square root of the sum of w² × p × (1 − p) × (1/m + 1/n), to the nearest tenth. If that's 0.0, it's 0.1, both as printed and for the verdict. The sum is over the sources in both groups: m and n are a source's customers, w is the mean of its shares, and p is the share of those m + n who were active.
 - The verdict is `too few` if either group has under 30 customers. Otherwise it goes by the printed figures, and a Behavior that only equals the Margin is `unclear`.
+- `--verdict` doesn't allow for the length of a month.
 - With `--verdict`, `--periods` has no effect, though a bad value is still refused.
 - An option that's given twice is refused, so all outages go in one file.
 - The exit code is 1 for a bad file or lost output, and 2 for a bad command line. Warnings leave it 0.
