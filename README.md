@@ -75,7 +75,7 @@ January's fall of 15.6 points is nearly all mix, and the 0.1 from behavior is we
 
 A week's parts are its seven days, and a month's are days 1-7, 8-14, 15-21 and 22-28. A group can use a part if it's over, and no outage in it applies to any member. Each group is compared with the latest earlier one that shares such a part, on all that they share. If there's none, its row says `open` until its first part is over, and then `outage`.
 
-Margin is two standard errors of Behavior. The verdict is `worse` or `better` if the printed Behavior goes beyond it, `unclear` if not, and `too few` if either group has under 30 customers.
+Margin is two standard errors of Behavior, and at least 0.1. The verdict is `worse` or `better` if the printed Behavior goes beyond it, `unclear` if not, and `too few` if either group has under 30 customers.
 
 Its limits:
 - `unclear` doesn't mean unchanged. A real change may be too small to tell from chance.
@@ -83,7 +83,6 @@ Its limits:
 - Nor is the length of a month. Those who sign up in a short one are a little newer in the next, which can give `worse` or `better` in very large groups.
 - Before and After count who was active on the listed days. They don't mean that the others left, and rows with different days can't be compared.
 - A source that's in only one of the groups counts wholly as mix, so renaming a source hides a change in its behavior.
-- If almost nobody or almost everybody in a large group is active, Margin can round to 0.0, and then rounding alone can give a verdict.
 
 ## Your own data
 Each file is CSV in UTF-8 with a header, and other columns are ignored. A date is `2021-01-31`, or an RFC 3339 timestamp, which counts on its day in UTC. Sources are put in lower case, by Unicode's rules, and customer ids keep their case.
@@ -122,7 +121,7 @@ The ten longest are printed, and any others are counted. This misses gaps in thi
 - A percentage is rounded to the nearest tenth.
 - With `--verdict`, each group but the first gets a row, oldest first, exactly when its period has begun. It's compared with the latest earlier group that shares a usable part, on exactly the parts that they share, and otherwise is `open` or `outage` as above.
 - On such a row's days, every member of each group was tracked. Each counts once, in their source and in the totals, and is active exactly if they were on one of those days. No source is left out.
-- The verdict follows from the groups' sizes, Behavior and Margin as above. If no source's share of active customers changed, it's never `worse` or `better`. Margin isn't negative, but its value is only tested.
+- The verdict follows from the groups' sizes, Behavior and Margin as above. If no source's share of active customers changed, it's never `worse` or `better`. Margin is at least 0.1, but its value is only tested.
 - The warning that activity stops early is raised exactly when customers have records before the `--through` day and none on it.
 - The possible outages that are found are exactly those that the rule above gives, and none of them is already listed. Their order, that none comes twice, and the cut after ten are only tested.
 

@@ -4,6 +4,9 @@ import ./percent { Percent }
 
 const min_group_size = 30
 
+// Against a margin of 0.0, the rounding of behavior would be enough for a verdict.
+const min_margin: Percent = 0.1
+
 pub type Verdict = too_few | worse | better | unclear
 
 pub data Judgment { margin: Percent, verdict: Verdict }
@@ -13,7 +16,7 @@ pub fn judge(behavior: Percent, sources: [SourceChange]) -> Judgment {
   claim result.fits(behavior, sources)
 
   (before, after) = mix.totals(sources)
-  margin = margin_of(sources)
+  margin = max(margin_of(sources), min_margin)
   verdict: Verdict = if min(before.observed, after.observed) < min_group_size {
     :too_few
   } else if behavior < -margin {
@@ -27,10 +30,10 @@ pub fn judge(behavior: Percent, sources: [SourceChange]) -> Judgment {
   Judgment { margin, verdict }
 }
 
-// The verdict follows from the groups' sizes, the behavior and the margin, which isn't negative.
+// The verdict follows from the groups' sizes, the behavior and the margin, which is at least 0.1.
 pub spec fn Judgment.fits(self, behavior: Percent, sources: [SourceChange]) -> Bool {
   is_enough = size_before(sources) >= 30 and size_after(sources) >= 30
-  @margin >= 0
+  @margin >= 0.1
     and (@verdict == :too_few) == (not is_enough)
     and (@verdict == :worse) == (is_enough and behavior.units < -@margin.units)
     and (@verdict == :better) == (is_enough and behavior > @margin)

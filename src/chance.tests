@@ -21,6 +21,14 @@ test "behavior has to go beyond the margin, and not just reach it" {
   expect judge(25.1, sources).verdict == :better
 }
 
+test "a margin that would be 0.0 is 0.1, for the verdict too" {
+  sources = [source_change((10, 20_000), (9, 20_000))]
+  expect margin_of(sources) == 0.0
+  expect judge(each(-0.1, 0.0, 0.1), sources) == Judgment { margin: 0.1, verdict: :unclear }
+  expect judge(-0.2, sources).verdict == :worse
+  expect judge(0.2, sources).verdict == :better
+}
+
 test "each group needs 30 customers, from any sources" {
   expect judge(-100.0, [source_change((29, 29), (0, 30))]).verdict == :too_few
   expect judge(-100.0, [source_change((30, 30), (0, 29))]).verdict == :too_few

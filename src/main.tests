@@ -449,7 +449,7 @@ test "29 customers are too few, and a new source is all mix" with scenarios {
       Verdict: the share active on the same days of week +1
       Groups                   Days  Before  After  Change  Behavior    Mix  Margin  Verdict
       2024-W01 to 2024-W02  Mon-Sun  100.0%  10.0%   -90.0     -90.0    0.0    25.9  too few
-      2024-W02 to 2024-W03      Mon   10.0%  90.0%   +80.0       0.0  +80.0     0.0  unclear
+      2024-W02 to 2024-W03      Mon   10.0%  90.0%   +80.0       0.0  +80.0     0.1  unclear
       The verdict is on Behavior alone. By chance, about one row in 20 goes beyond its Margin.
 
       Sources: 2024-W02 to 2024-W03

@@ -511,7 +511,8 @@ fn World.verdict_row(self, earlier: Group, later: Group, is_weekly: Bool) -> Ver
   start = "{change.title} {day_list(days, is_weekly)}"
   var allowed = List<Text>()
   for (behavior, cells) in change.allowed_splits() {
-    for margin in nearest(change.margin(), tolerance: 0.00001) {
+    for rounded in nearest(change.margin(), tolerance: 0.00001) {
+      margin = if rounded == 0 { 1 } else { rounded }
       word = if is_small { "too few" } else { verdict(behavior, margin) }
       allowed.push("{start} {cells} {margin / 10}.{margin % 10} {word}")
     }

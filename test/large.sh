@@ -33,3 +33,9 @@ grep -Eq '^2021-01 to 2021-02 +1-7 ' verdicts
 
 "$PROGRAM" signups.csv doubled.csv --outages outages.csv --through 2021-03-10 --verdict > twice
 cmp verdicts twice
+
+# Out of 20,000 each, 10 active and then 9 are printed as 0.1% and 0.0%, which is just rounding.
+{ echo customer,date,source; seq -f 'a%g,2024-01-01,ads' 20000; seq -f 'b%g,2024-01-08,ads' 20000; } > many.csv
+{ echo customer,date; seq -f 'a%g,2024-01-08' 10; seq -f 'b%g,2024-01-15' 9; } > few.csv
+"$PROGRAM" many.csv few.csv --through 2024-01-15 --by week --verdict > verdicts
+grep -Eq ' 0\.1% +0\.0% +-0\.1 +-0\.1 +0\.0 +0\.1 +unclear$' verdicts
