@@ -77,7 +77,7 @@ pub fn retention(members: [Customer], period: Period, coverage: Coverage) -> Ret
 // Every day of the period is over and was tracked, and the customer did nothing on any of them.
 pub spec fn is_known_absent(customer: Customer, period: Period, coverage: Coverage) -> Bool {
   not period.has(customer.signed_up)
-    and not customer.active_days.any(day => period.has(day))
+    and not customer.visits.any(visit => period.has(visit.day))
     and every day in period.first..=period.last { coverage.tracks(day, customer.source) }
 }
 

@@ -1,37 +1,49 @@
-// Who signed up, and on which days they were active.
+// Who signed up, and when they made their visits.
 import ./periods { Day, Period }
+
+// A plain date has this in place of a time, since an optional can't be ordered.
+const no_time = -1
+
+// A record of activity. Two that are equal are duplicates. `time` is nanoseconds into the UTC day.
+pub data Visit { day: Day, time: Int = no_time }
+
+pub Visit is Ordered
 
 pub type Customer {
   pub readonly signed_up: Day,
   pub readonly source: Text,
-  pub readonly active_days: List<Day> = [],
+  pub readonly visits: List<Visit> = [],
 }
-  claim @active_days.is_sorted()
-  claim @active_days.all_distinct(day => day)
+  claim @visits.is_sorted()
+  claim @visits.all_distinct(visit => visit)
 
 // Signing up counts as activity.
 pub fn Customer.is_active_in(self, period: Period) -> Bool {
-  claim result == (period.has(@signed_up) or @active_days.any(day => period.has(day)))
+  claim result == (period.has(@signed_up) or @visits.any(visit => period.has(visit.day)))
 
   period.has(@signed_up) or @has_record_in(period)
 }
 
 pub fn Customer.has_record_in(self, period: Period) -> Bool {
-  at = @active_days.partition_point(day => day < period.first)
-  at < @active_days.size and @active_days[at] <= period.last
+  at = @visits.partition_point(visit => visit.day < period.first)
+  at < @visits.size and @visits[at].day <= period.last
 }
 
-fn Customer.record(edit self, day: Day) {
-  claim @only_adds(day, old self)
-  claim if (old @active_days).has(day) { identical(self, old self) }
-
-  at = @active_days.partition_point(known => known < day)
-  if @active_days.get(at) != day { @active_days.insert(at, day) }
+pub spec fn Customer.has_record_on(self, day: Int) -> Bool {
+  @visits.any(visit => visit.day == day)
 }
 
-pub spec fn Customer.only_adds(self, day: Day, before: Customer) -> Bool {
-  @signed_up == before.signed_up and @source == before.source and every other: Day {
-    @active_days.has(other) == (other == day or before.active_days.has(other))
+fn Customer.record(edit self, visit: Visit) {
+  claim @only_adds(visit, old self)
+  claim if (old @visits).has(visit) { identical(self, old self) }
+
+  at = @visits.partition_point(known => known < visit)
+  if @visits.get(at) != visit { @visits.insert(at, visit) }
+}
+
+pub spec fn Customer.only_adds(self, visit: Visit, before: Customer) -> Bool {
+  @signed_up == before.signed_up and @source == before.source and every other: Visit {
+    @visits.has(other) == (other == visit or before.visits.has(other))
   }
 }
 
@@ -55,7 +67,7 @@ pub fn Roster.sign_up(edit self, id: Str, day: Day, source: Str) {
   claim if (old @by_id).get(id) is some(known) {
     @by_id[id]
       == if day < known.signed_up or (day == known.signed_up and source < known.source) {
-        Customer { signed_up: day, source, active_days: known.active_days }
+        Customer { signed_up: day, source, visits: known.visits }
       } else {
         known
       }
@@ -69,25 +81,25 @@ pub fn Roster.sign_up(edit self, id: Str, day: Day, source: Str) {
 }
 
 // Call this only after all of the sign-ups.
-pub fn Roster.record_activity(edit self, id: Str, day: Day) {
+pub fn Roster.record_activity(edit self, id: Str, visit: Visit) {
   // A duplicate changes nothing, however many other records came between.
-  claim if (old self).has_recorded(id, day) { identical(self, old self) }
-  claim @has_recorded(id, day)
+  claim if (old self).has_recorded(id, visit) { identical(self, old self) }
+  claim @has_recorded(id, visit)
   claim every other_id: Text {
-    every other_day: Day {
-      if (old self).has_recorded(other_id, other_day) { @has_recorded(other_id, other_day) }
+    every other_visit: Visit {
+      if (old self).has_recorded(other_id, other_visit) { @has_recorded(other_id, other_visit) }
     }
   }
 
-  // The record adds that one day to that one customer, or else notes an unknown id.
+  // The record adds that one visit to that one customer, or else notes an unknown id.
   claim @by_id.has(id) == (old @by_id).has(id) and @differs_only_in(id, old self)
-  claim if (old @by_id).get(id) is some(known) { @by_id[id].only_adds(day, known) }
+  claim if (old @by_id).get(id) is some(known) { @by_id[id].only_adds(visit, known) }
   claim every other: Text {
     @unknown_ids.has(other)
       == ((old @unknown_ids).has(other) or (other == id and not @by_id.has(id)))
   }
 
-  if edit @by_id.get(id) is some(customer) { customer.record(day) } else { @unknown_ids.add(id) }
+  if edit @by_id.get(id) is some(customer) { customer.record(visit) } else { @unknown_ids.add(id) }
 }
 
 pub fn Roster.in_sign_up_order(self) -> List<Customer> {
@@ -106,12 +118,8 @@ pub spec fn are_in_sign_up_order(customers: [Customer]) -> Bool {
   }
 }
 
-pub spec fn Roster.has_recorded(self, id: Str, day: Day) -> Bool {
-  if @by_id.get(id) is some(customer) {
-    customer.active_days.has(day)
-  } else {
-    @unknown_ids.has(id)
-  }
+pub spec fn Roster.has_recorded(self, id: Str, visit: Visit) -> Bool {
+  if @by_id.get(id) is some(customer) { customer.visits.has(visit) } else { @unknown_ids.has(id) }
 }
 
 // No other customer was added, lost or changed.

@@ -2,7 +2,7 @@
 import time
 import ./cohorts { Retention }
 import ./coverage { Outage }
-import ./customers { Customer, Roster }
+import ./customers { Customer, Roster, Visit }
 import ./mix { SourceChange }
 import ./periods { Day, Period }
 
@@ -23,7 +23,7 @@ pub fn outage(first: Str, last: Str, source: Text? = none) -> Outage {
 pub fn customer(source: Str, signed_up: Str, active: [Str] = []) -> Customer {
   var roster = Roster()
   roster.sign_up("id", day(signed_up), source)
-  for date in active { roster.record_activity("id", day(date)) }
+  for date in active { roster.record_activity("id", Visit { day: day(date) }) }
   roster.by_id["id"]
 }
 

@@ -4,8 +4,10 @@ import io
 import time
 import unicode
 import ./coverage { Outage }
-import ./customers { Roster }
+import ./customers { Roster, Visit }
 import ./periods { Day }
+
+const seconds_per_day = 86_400
 
 pub data BadInput { line: Int, problem: Problem }
 
@@ -39,7 +41,7 @@ pub fn read_sign_ups(path: Path) -> Roster {
 
 pub fn read_activity(path: Path, edit roster: Roster) {
   each_row(path, ["customer", "date"], optional: [], row => {
-    roster.record_activity(customer_id(row), day_in(row, "date"))
+    roster.record_activity(customer_id(row), visit_in(row, "date"))
   })
 }
 
@@ -124,21 +126,25 @@ fn customer_id(row: csv.LineReader) -> Str {
 
 fn source_in(row: csv.LineReader) -> Text? { unicode.lower(try cell(row, "source")) }
 
-fn day_in(row: csv.LineReader, column: Str) -> Day {
+fn day_in(row: csv.LineReader, column: Str) -> Day { visit_in(row, column).day }
+
+fn visit_in(row: csv.LineReader, column: Str) -> Visit {
   text = cell(row, column) else fail Problem.bad_date(column)
-  parse_day(text) else fail Problem.bad_date(column)
+  parse_visit(text) else fail Problem.bad_date(column)
 }
 
 fn timestamp_in(row: csv.LineReader, column: Str) -> time.Timestamp? {
   time.Timestamp.parse(try cell(row, column)) catch _ { none }
 }
 
-// Reads a date, or an RFC 3339 timestamp as its date in UTC.
-fn parse_day(text: Str) -> Day? {
-  if time.Date.parse(text) is some(date) { return Day.of(date.day_number()) }
-  moment = try time.parse(text)
+// Reads a date, or an RFC 3339 timestamp as its date and time in UTC.
+fn parse_visit(text: Str) -> Visit? {
+  if time.Date.parse(text) is some(date) { return Visit { day: try Day.of(date.day_number()) } }
+  timestamp = time.Timestamp.parse(text) catch _ { return none }
+  (seconds, nanos) = timestamp.to_parts()
 
   // `parse` reads 23:59:60 as the second after it, which is on the next day.
   is_leap_second = text.slice(17, 19) == "60"
-  Day.of(time.date(moment).day_number() - Int(is_leap_second))
+  day = try Day.of((seconds - Int(is_leap_second)).floor_div(seconds_per_day))
+  Visit { day, time: (seconds - day * seconds_per_day) * 1_000_000_000 + nanos }
 }

@@ -12,6 +12,8 @@ fn just_ann() -> Roster {
   read_sign_ups(file("customer,date,source\nann,2024-01-05,ads\n"))
 }
 
+fn parse_day(text: Str) -> Day? { parse_visit(text)?.day }
+
 expect parse_day("2021-01-01T00:30:00+01:00") == day("2020-12-31")
 expect parse_day(each("2016-12-31T23:59:60Z", "2017-01-01T08:59:60.5+09:00")) == day("2016-12-31")
 expect parse_day(each("2023-02-29", "0000-12-31", "1/2/2021", "9999-12-31T23:00:00-05:00")) is none
@@ -41,7 +43,9 @@ test "columns are found by name, and cells are trimmed" {
     file("\u{feff}source,plan,date,customer\r\n\"a, b\",x,2024-01-05, ann\r\n\r\n,x,2024-01-06,bob")
   )
   read_activity(file("date,customer\n2024-02-01T10:00:00Z,ann\n"), edit roster)
-  expect roster.by_id["ann"] == customer("a, b", "2024-01-05", ["2024-02-01"])
+  ann = roster.by_id["ann"]
+  expect ann.source == "a, b" and ann.signed_up == day("2024-01-05")
+  expect ann.visits == [Visit { day: day("2024-02-01"), time: 10h.micros() * 1000 }]
   expect roster.by_id["bob"] == customer("(none)", "2024-01-06")
 }
 
@@ -165,13 +169,15 @@ const moments: List<(Text, Minute, Text)> = [
   ("2017-01-01", 0, "00.7"),
 ]
 
+// With no zone, it's a plain date.
+fn moment_cell(at: Int, zone: ZoneOffset?) -> Text {
+  (date, minute, second) = moments[at]
+  if zone is some(offset) { timestamp(day(date), minute, second, offset) } else { date }
+}
+
 test "an outage is refused just if it ends first" (zones: [ZoneOffset?; 2]) {
   ends = [each(0..moments.size), each(0..moments.size)]
-  cells = [0, 1].map(at => {
-    (date, minute, second) = moments[ends[at]]
-    if zones[at] is some(offset) { timestamp(day(date), minute, second, offset) } else { date }
-  })
-
+  cells = [0, 1].map(at => moment_cell(ends[at], zones[at]))
   is_backwards = if zones.has(none) {
     moments[ends[1]].0 < moments[ends[0]].0
   } else {
@@ -185,4 +191,20 @@ test "an outage is refused just if it ends first" (zones: [ZoneOffset?; 2]) {
   } else {
     expect read_outages(path, roster).size == 1
   }
+}
+
+test "two records are one visit just if they're the same moment or the same plain date" (
+  zones: [ZoneOffset?; 2],
+) {
+  picks = [each(0..moments.size), each(0..moments.size)]
+  is_duplicate = match zones.count(zone => zone is none) {
+    0 => picks[0] == picks[1]
+    1 => false
+    else => moments[picks[0]].0 == moments[picks[1]].0
+  }
+
+  var roster = just_ann()
+  rows = [0, 1].map(at => "ann,{moment_cell(picks[at], zones[at])}\n")
+  read_activity(file("customer,date\n{rows.join("")}"), edit roster)
+  expect roster.by_id["ann"].visits.size == if is_duplicate { 1 } else { 2 }
 }

@@ -93,16 +93,17 @@ fn daily_counts(members: [Customer], through: Day) -> Map<Int, Int> {
 
   var counts = Map<Int, Int>()
   for at, member in members {
-    for done, day in member.active_days {
+    for done, visit in member.visits {
       invariant every other: Int {
         (counts.get(other) else 0)
           == count_on(other, members[..at], through) + Int(
             member.signed_up < other <= through
-              and member.active_days[..done].any(each => each == other)
+              and member.visits[..done].any(each => each.day == other)
           )
       }
 
-      if member.signed_up < day <= through { counts.increment(day) }
+      is_first_of_day = done == 0 or member.visits[done - 1].day < visit.day
+      if is_first_of_day and member.signed_up < visit.day <= through { counts.increment(visit.day) }
     }
   }
 
@@ -168,7 +169,5 @@ spec fn is_listed(day: Int, source: Text?, coverage: Coverage) -> Bool {
 }
 
 spec fn count_on(day: Int, members: [Customer], through: Day) -> Int {
-  members.count(
-    member => member.signed_up < day <= through and member.active_days.any(each => each == day)
-  )
+  members.count(member => member.signed_up < day <= through and member.has_record_on(day))
 }

@@ -19,12 +19,12 @@ pub fn unknown_customers(roster: Roster) -> LogLine? {
 pub fn early_end(customers: [Customer], coverage: Coverage) -> LogLine? {
   // If there's any activity to count, only a record on the last day itself holds the warning back.
   claim (result is not none)
-    == (customers.any(customer => customer.active_days.any(day => day <= coverage.through))
-      and not customers.any(customer => customer.active_days.has(coverage.through)))
+    == (customers.any(customer => customer.visits.any(visit => visit.day <= coverage.through))
+      and not customers.any(customer => customer.has_record_on(coverage.through)))
 
   through = coverage.through
   last = try customers
-    .filter_map(customer => customer.active_days.last_where(day => day <= through))
+    .filter_map(customer => customer.visits.last_where(visit => visit.day <= through)?.day)
     .max()
   if last == through { return none }
   "the last activity that counts is on {time.Date.from_day_number(last)}, so check --through"
