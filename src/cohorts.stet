@@ -1,6 +1,6 @@
 // Starting groups, and how many of their members are active later on.
 import ./coverage { Coverage }
-import ./customers { Customer }
+import ./customers { Customer, MinVisits }
 import ./periods { Period }
 import ./timeline { Timeline }
 
@@ -50,39 +50,55 @@ pub spec fn is_group_of(cohort: Cohort, customers: [Customer], timeline: Timelin
 // Of the customers who were fully observed in a period, how many were active.
 pub data Retention { active: Size = 0, observed: Size = 0 } where active <= observed
 
-pub fn retention(members: [Customer], period: Period, coverage: Coverage) -> Retention {
+pub fn retention(
+  members: [Customer],
+  period: Period,
+  coverage: Coverage,
+  min_visits: MinVisits,
+) -> Retention {
   claim result.observed == members.count(member => coverage.observes(period, member.source))
   claim result.active == members.count(
-    member => coverage.observes(period, member.source) and member.is_active_in(period)
+    member => coverage.observes(period, member.source) and member.is_active_in(period, min_visits)
   )
 
   // Only those who are known to have been away can lower the figure.
   claim result.observed - result.active
-    == members.count(member => is_known_absent(member, period, coverage))
+    == members.count(member => is_known_absent(member, period, coverage, min_visits))
 
   nearby = coverage.during([period])
   var active = 0, observed = 0
   for at, member in members {
     invariant observed - active
-      == members[..at].count(other => is_known_absent(other, period, coverage))
+      == members[..at].count(other => is_known_absent(other, period, coverage, min_visits))
 
     if not nearby.observes(period, member.source) { continue }
     observed += 1
-    if member.is_active_in(period) { active += 1 }
+    if member.is_active_in(period, min_visits) { active += 1 }
   }
 
   Retention { active, observed }
 }
 
-// Every day of the period is over and was tracked, and the customer did nothing on any of them.
-pub spec fn is_known_absent(customer: Customer, period: Period, coverage: Coverage) -> Bool {
+// Every day of the period is over and was tracked, and the customer made too few visits in it.
+pub spec fn is_known_absent(
+  customer: Customer,
+  period: Period,
+  coverage: Coverage,
+  min_visits: MinVisits,
+) -> Bool {
   not period.has(customer.signed_up)
-    and not customer.visits.any(visit => period.has(visit.day))
+    and customer.visits.count(visit => period.has(visit.day)) < min_visits
     and every day in period.first..=period.last { coverage.tracks(day, customer.source) }
 }
 
 // The tables treat a customer as absent exactly when they're known to have been.
-pub proof fn known_absence(customer: Customer, period: Period, coverage: Coverage) {
-  claim is_known_absent(customer, period, coverage)
-    == (coverage.observes(period, customer.source) and not customer.is_active_in(period))
+pub proof fn known_absence(
+  customer: Customer,
+  period: Period,
+  coverage: Coverage,
+  min_visits: MinVisits,
+) {
+  claim is_known_absent(customer, period, coverage, min_visits)
+    == (coverage.observes(period, customer.source)
+      and not customer.is_active_in(period, min_visits))
 }

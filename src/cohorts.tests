@@ -17,7 +17,7 @@ fn in_february(coverage: Coverage) -> Retention {
     customer("ads", "2024-01-05"),
     customer("search", "2024-01-05", ["2024-02-29"]),
   ]
-  retention(members, month("2024-02"), coverage)
+  retention(members, month("2024-02"), coverage, min_visits: 1)
 }
 
 test "a customer who is active twice counts once" {

@@ -1,7 +1,7 @@
 // Pairs each starting group with an earlier one, and compares them at the same age.
 import ./cohorts { Cohort, Retention }
 import ./coverage { Coverage }
-import ./customers { Customer }
+import ./customers { Customer, MinVisits }
 import ./mix { SourceChange, Split, size_after, size_before }
 import ./periods { Period }
 import ./study { Age, Study }
@@ -22,7 +22,8 @@ pub fn Comparison.is_partial(self) -> Bool { not @hidden.is_empty() }
 data Snapshot { label: Text, by_source: Map<Text, Retention> }
 
 fn Snapshot.new(study: Study, cohort: Cohort, period: Period) -> Snapshot {
-  claim result.label == study.label_of(cohort) and result.shows(cohort, period, study.coverage)
+  claim result.label == study.label_of(cohort)
+    and result.shows(cohort, period, study.coverage, study.min_visits)
 
   groups = cohort.members.group_by(member => member.source)
   var by_source = Map<Text, Retention>()
@@ -32,11 +33,11 @@ fn Snapshot.new(study: Study, cohort: Cohort, period: Period) -> Snapshot {
     }
 
     invariant every other, retention in by_source {
-      is_entry_of(retention, other, cohort, period, study.coverage)
+      is_entry_of(retention, other, cohort, period, study.coverage, study.min_visits)
     }
 
-    retention = cohorts.retention(members, period, study.coverage)
-    proof one_source(retention, members, source, cohort, period, study.coverage)
+    retention = cohorts.retention(members, period, study.coverage, study.min_visits)
+    proof one_source(retention, members, source, cohort, period, study.coverage, study.min_visits)
     by_source[source] = retention
   }
 
@@ -46,16 +47,22 @@ fn Snapshot.new(study: Study, cohort: Cohort, period: Period) -> Snapshot {
 
 // Counts every member, so the caller has to choose days on which they were all tracked.
 fn Snapshot.on_days(study: Study, cohort: Cohort, days: [Period]) -> Snapshot {
-  claim result.label == study.label_of(cohort) and result.counts(cohort, days)
+  claim result.label == study.label_of(cohort) and result.counts(cohort, days, study.min_visits)
 
   var by_source = Map<Text, Retention>()
   for at, member in cohort.members {
     invariant every source: Text {
       by_source.has(source) == cohort.members[..at].any(other => other.source == source)
-        and is_count_of(by_source.get(source) else Retention {}, source, cohort.members[..at], days)
+        and is_count_of(
+          by_source.get(source) else Retention {},
+          source,
+          cohort.members[..at],
+          days,
+          study.min_visits,
+        )
     }
 
-    is_active = days.any(period => member.is_active_in(period))
+    is_active = member.is_active_on(days, study.min_visits)
     edit counted = by_source.get_or_insert(member.source, Retention {})
     counted = Retention { active: counted.active + Int(is_active), observed: counted.observed + 1 }
   }
@@ -105,12 +112,12 @@ pub fn on_days(
 ) -> Comparison {
   require earlier.members.size > 0, later.members.size > 0
   claim result.earlier == study.label_of(earlier) and result.later == study.label_of(later)
-  claim result.counts_everybody(earlier, before, later, after)
+  claim result.counts_everybody(earlier, before, later, after, study.min_visits)
 
   first = Snapshot.on_days(study, earlier, before)
   second = Snapshot.on_days(study, later, after)
   found = compare(first, second) else panic("both groups have members, and none is hidden")
-  proof nobody_is_left_out(found, first, earlier, before, second, later, after)
+  proof nobody_is_left_out(found, first, earlier, before, second, later, after, study.min_visits)
   found
 }
 
@@ -175,8 +182,8 @@ spec fn Comparison.compares(self, earlier: Cohort, later: Cohort, study: Study, 
     and mix.split(@sources) == @split
     and @sources.all_distinct(change => change.source)
     and (every change in @sources {
-      is_retention_of(change.before, change.source, earlier, before)
-        and is_retention_of(change.after, change.source, later, after)
+      is_retention_of(change.before, change.source, earlier, before, study.min_visits)
+        and is_retention_of(change.after, change.source, later, after, study.min_visits)
     })
     and (every source: Text {
       @hidden.has(source)
@@ -201,10 +208,17 @@ spec fn is_hidden(source: Str, cohort: Cohort, period: Period, coverage: Coverag
 }
 
 // It counts each of the group's members from this source, once.
-spec fn is_retention_of(retention: Retention, source: Str, cohort: Cohort, period: Period) -> Bool {
+spec fn is_retention_of(
+  retention: Retention,
+  source: Str,
+  cohort: Cohort,
+  period: Period,
+  min_visits: MinVisits,
+) -> Bool {
   retention.observed == cohort.members.count(member => member.source == source)
-    and retention.active
-      == cohort.members.count(member => member.source == source and member.is_active_in(period))
+    and retention.active == cohort.members.count(
+      member => member.source == source and member.is_active_in(period, min_visits)
+    )
 }
 
 // No source is left out, and each member counts once, both in their source and in the totals.
@@ -214,6 +228,7 @@ pub spec fn Comparison.counts_everybody(
   before: [Period],
   later: Cohort,
   after: [Period],
+  min_visits: MinVisits,
 ) -> Bool {
   @hidden.is_empty()
     and mix.split(@sources) == @split
@@ -223,23 +238,30 @@ pub spec fn Comparison.counts_everybody(
         == (has_source(earlier, source) or has_source(later, source))
     })
     and (every change in @sources {
-      is_count_of(change.before, change.source, earlier.members, before)
-        and is_count_of(change.after, change.source, later.members, after)
+      is_count_of(change.before, change.source, earlier.members, before, min_visits)
+        and is_count_of(change.after, change.source, later.members, after, min_visits)
     })
     and size_before(@sources) == earlier.members.size
     and size_after(@sources) == later.members.size
     and @sources.sum(each => each.before.active)
-      == earlier.members.count(member => is_active_on(member, before))
+      == earlier.members.count(member => is_active_on(member, before, min_visits))
     and @sources.sum(each => each.after.active)
-      == later.members.count(member => is_active_on(member, after))
+      == later.members.count(member => is_active_on(member, after, min_visits))
 }
 
-spec fn is_count_of(counted: Retention, source: Str, members: [Customer], days: [Period]) -> Bool {
+spec fn is_count_of(
+  counted: Retention,
+  source: Str,
+  members: [Customer],
+  days: [Period],
+  min_visits: MinVisits,
+) -> Bool {
   counted.observed == members.count(member => member.source == source)
     and counted.active
-      == members.count(member => member.source == source and is_active_on(member, days))
+      == members.count(member => member.source == source and is_active_on(member, days, min_visits))
 }
 
-spec fn is_active_on(member: Customer, days: [Period]) -> Bool {
-  days.any(period => member.is_active_in(period))
+spec fn is_active_on(member: Customer, days: [Period], min_visits: MinVisits) -> Bool {
+  days.any(period => period.has(member.signed_up))
+    or member.visits.count(visit => days.any(period => period.has(visit.day))) >= min_visits
 }

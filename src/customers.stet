@@ -9,6 +9,9 @@ pub data Visit { day: Day, time: Int = no_time }
 
 pub Visit is Ordered
 
+// How many visits make a customer active.
+pub type MinVisits = Int where it >= 1, "must be at least 1"
+
 pub type Customer {
   pub readonly signed_up: Day,
   pub readonly source: Text,
@@ -17,16 +20,24 @@ pub type Customer {
   claim @visits.is_sorted()
   claim @visits.all_distinct(visit => visit)
 
-// Signing up counts as activity.
-pub fn Customer.is_active_in(self, period: Period) -> Bool {
-  claim result == (period.has(@signed_up) or @visits.any(visit => period.has(visit.day)))
+// Signing up is enough by itself.
+pub fn Customer.is_active_in(self, period: Period, min_visits: MinVisits) -> Bool {
+  claim result
+    == (period.has(@signed_up) or @visits.count(visit => period.has(visit.day)) >= min_visits)
 
-  period.has(@signed_up) or @has_record_in(period)
+  period.has(@signed_up) or @has_visits_in(period, min_visits)
 }
 
-pub fn Customer.has_record_in(self, period: Period) -> Bool {
+// The visits on all of these days are counted together.
+pub fn Customer.is_active_on(self, days: [Period], min_visits: MinVisits) -> Bool {
+  is_among(@signed_up, days) or @visits.count(visit => is_among(visit.day, days)) >= min_visits
+}
+
+fn is_among(day: Day, days: [Period]) -> Bool { days.any(period => period.has(day)) }
+
+pub fn Customer.has_visits_in(self, period: Period, min_visits: MinVisits) -> Bool {
   at = @visits.partition_point(visit => visit.day < period.first)
-  at < @visits.size and @visits[at].day <= period.last
+  @visits[at..].get(min_visits - 1) is some(visit) and visit.day <= period.last
 }
 
 pub spec fn Customer.has_record_on(self, day: Int) -> Bool {

@@ -1,4 +1,4 @@
-import ./helpers { day, month }
+import ./helpers { customer, day, month }
 
 test "a customer is active where they signed up, and where they have a record" {
   var roster = Roster()
@@ -9,8 +9,24 @@ test "a customer is active where they signed up, and where they have a record" {
 
   months = ["2024-01", "2024-02", "2024-03", "2024-04", "2024-05", "2024-06"]
   ann = roster.by_id["ann"]
-  expect months.filter(label => ann.is_active_in(month(label))) == ["2024-01", "2024-03", "2024-05"]
+  expect months.filter(label => ann.is_active_in(month(label), 1))
+    == ["2024-01", "2024-03", "2024-05"]
   expect ann.visits.map(visit => visit.day) == [day("2024-03-31"), day("2024-05-01")]
+}
+
+test "it takes enough visits within the period, except in the one of the sign-up" {
+  ann = customer("ads", "2024-01-15", ["2024-02-01", "2024-02-29", "2024-03-01", "2024-04-01"])
+  (min_visits, months) = each((1, "1 2 3 4"), (2, "1 2"), (3, "1"), (Int.max_value(), "1"))
+  active = ["1", "2", "3", "4", "5"].filter(
+    number => ann.is_active_in(month("2024-0{number}"), min_visits)
+  )
+  expect active.join(" ") == months
+}
+
+test "visits on the chosen days add up, and those between them don't count" {
+  ann = customer("ads", "2024-01-15", ["2024-02-29", "2024-03-01", "2024-04-01"])
+  days = [month("2024-02"), month("2024-04")]
+  expect ann.is_active_on(days, 2) and not ann.is_active_on(days, 3)
 }
 
 test "the earliest sign-up wins, in any order" {

@@ -23,14 +23,15 @@ pub fn retention_at(study: Study, cohort: Cohort, age: Age) -> Figure? {
 
   claim if study.period_at(cohort, age) is some(period) and result is some(:rate(rate)) {
     rate.observed == cohort.members.size
-      and rate.observed - rate.active
-        == cohort.members.count(member => is_known_absent(member, period, study.coverage))
+      and rate.observed - rate.active == cohort.members.count(
+        member => is_known_absent(member, period, study.coverage, study.min_visits)
+      )
   }
 
   period = try study.period_at(cohort, age)
   if not study.coverage.has_finished(period) { return :open }
 
-  retention = cohorts.retention(cohort.members, period, study.coverage)
+  retention = cohorts.retention(cohort.members, period, study.coverage, study.min_visits)
   if retention.observed < cohort.members.size { :outage } else { :rate(retention) }
 }
 
@@ -55,8 +56,9 @@ fn turnover(study: Study, at: Int) -> Turnover {
   // Everybody in the study is counted, once.
   claim result.joined == study.customers.count(customer => now.has(customer.signed_up))
   claim every move: Move {
-    result.movement.count(move)
-      == study.customers.count(customer => move_of(customer, before, now, study.coverage) == move)
+    result.movement.count(move) == study.customers.count(
+      customer => move_of(customer, before, now, study.coverage, study.min_visits) == move
+    )
   }
 
   claim result.movement.total() == study.customers.count(customer => customer.signed_up < now.first)
@@ -75,7 +77,7 @@ fn turnover(study: Study, at: Int) -> Turnover {
   periods = study.timeline.periods
   period = periods[at]
   earlier = study.joined_by(period.first - 1)
-  movement = Movement.between(periods[at - 1], period, earlier, study.coverage)
+  movement = Movement.between(periods[at - 1], period, earlier, study.coverage, study.min_visits)
   prove all_are_observed(earlier, before, now, study.coverage)
     == all_are_observed(study.customers, before, now, study.coverage)
   Turnover {

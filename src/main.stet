@@ -5,6 +5,7 @@ import cli
 import io
 import time
 import ./coverage { Coverage }
+import ./customers { MinVisits }
 import ./input
 import ./periods { Day, Unit }
 import ./report
@@ -17,10 +18,11 @@ data Options {
   activity: cli.File,  // a CSV file with the columns customer and date
   through: time.Date,  // the last day whose activity is complete
   outages: cli.File?,  // a CSV file with the columns start, end and, optionally, source
-  unit: Unit?,         // print only the weekly or the monthly tables
-  periods: Age = 12,   // follow each group for N periods
-  age: Age = 1,        // compare groups N periods after they signed up
-  verdict: Bool,       // in place of the usual tables, say whether each change is more than chance
+  unit: Unit?,  // print only the weekly or the monthly tables
+  periods: Age = 12,  // follow each group for N periods
+  age: Age = 1,  // compare groups N periods after they signed up
+  min_visits: MinVisits = 1,  // count a customer as active only with N visits or more
+  verdict: Bool,  // in place of the usual tables, say whether each change is more than chance
 } where through.year >= 1, "--through is before the year 1"
 
 Options is cli.Cli {
@@ -61,9 +63,13 @@ fn run(options: Options) {
   for warning in warnings.possible_outages(customers, coverage) { warn(warning) }
 
   var sections = List<Text>()
+  if options.min_visits > 1 {
+    sections.push("Active means at least {options.min_visits} visits.\n")
+  }
+
   for unit in Unit.all {
     if options.unit is some(chosen) and chosen != unit { continue }
-    study = Study(unit, customers, coverage) catch _ {
+    study = Study(unit, customers, coverage, options.min_visits) catch _ {
       fail Failure { message: "Python's calendar gave periods that don't fit together" }
     }
 

@@ -537,6 +537,27 @@ test "verdicts with no figures have no Sources table, and still have warnings" w
   })
 }
 
+test "a bad --min-visits is refused, just as a bad --age is" with scenarios {
+  value = each("0", "-1", "1.5", "many", "9223372036854775808", "")
+  with_tool(() => {
+    message = run_command("{monthly} --age {value}").stderr.replace("--age", "--min-visits")
+    expect run_command("{monthly} --min-visits {value}")
+      == CommandResult { exit_code: 2, stderr: message }
+  })
+}
+
+test "a --min-visits above 1 is stated once, before all of the tables" with scenarios {
+  command = "s a --through 2021-03-10{each("", " --verdict")}"
+  with_tool(() => {
+    expect run_command("{command} --min-visits 1") == run_command(command)
+    for min_visits in [2, Int.max_value()] {
+      printed = run_command("{command} --min-visits {min_visits}").stdout
+      expect printed.starts_with("Active means at least {min_visits} visits.\n\n")
+      expect printed.count("Active means") == 1
+    }
+  })
+}
+
 test "--through is required, and has to be a day that's over" with scenarios {
   with_tool(() => {
     today = time.date(Clock.now())
@@ -556,10 +577,11 @@ test "an option that's given twice is refused, so that neither value is dropped"
     ("--by", "week"),
     ("--periods", "3"),
     ("--age", "2"),
+    ("--min-visits", "2"),
   )
   with_tool(() => {
     write_file("more", "start,end\n2020-12-05,2020-12-06\n")
-    expect run_command("{monthly} --periods 2 --age 1 {name} {value}")
+    expect run_command("{monthly} --periods 2 --age 1 --min-visits 1 {name} {value}")
       == CommandResult { exit_code: 2, stderr: "retention: {name} was given twice (see --help)\n" }
   })
 }

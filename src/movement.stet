@@ -1,7 +1,7 @@
 // Who stayed, lapsed and returned from one period to the next.
 import ./cohorts { is_known_absent }
 import ./coverage { Coverage }
-import ./customers { Customer }
+import ./customers { Customer, MinVisits }
 import ./periods { Period }
 
 // What became of a customer who had signed up by the end of the earlier period.
@@ -16,32 +16,38 @@ table observed_move(was_active: Bool, is_active: Bool) -> Move {
 
 // Both periods have to be fully observed, even for a customer who was seen in them. Counting just
 // those who were seen would make it look as if nobody left during an outage.
-pub fn move_of(customer: Customer, before: Period, period: Period, coverage: Coverage) -> Move? {
+pub fn move_of(
+  customer: Customer,
+  before: Period,
+  period: Period,
+  coverage: Coverage,
+  min_visits: MinVisits,
+) -> Move? {
   claim (result is none) == (customer.signed_up > before.last)
 
   // A move is reported exactly when we know what the customer did in both periods.
   claim if result is some(move) {
     (move is :stayed)
-      == (is_known_active(customer, before, coverage)
-        and is_known_active(customer, period, coverage))
+      == (is_known_active(customer, before, coverage, min_visits)
+        and is_known_active(customer, period, coverage, min_visits))
   }
 
   claim if result is some(move) {
     (move is :lapsed)
-      == (is_known_active(customer, before, coverage)
-        and is_known_absent(customer, period, coverage))
+      == (is_known_active(customer, before, coverage, min_visits)
+        and is_known_absent(customer, period, coverage, min_visits))
   }
 
   claim if result is some(move) {
     (move is :returned)
-      == (is_known_absent(customer, before, coverage)
-        and is_known_active(customer, period, coverage))
+      == (is_known_absent(customer, before, coverage, min_visits)
+        and is_known_active(customer, period, coverage, min_visits))
   }
 
   claim if result is some(move) {
     (move is :still_away)
-      == (is_known_absent(customer, before, coverage)
-        and is_known_absent(customer, period, coverage))
+      == (is_known_absent(customer, before, coverage, min_visits)
+        and is_known_absent(customer, period, coverage, min_visits))
   }
 
   if not had_joined(customer, before) { return none }
@@ -50,13 +56,21 @@ pub fn move_of(customer: Customer, before: Period, period: Period, coverage: Cov
     return :unobserved
   }
 
-  observed_move(customer.is_active_in(before), customer.is_active_in(period))
+  observed_move(
+    customer.is_active_in(before, min_visits),
+    customer.is_active_in(period, min_visits),
+  )
 }
 
 fn had_joined(customer: Customer, period: Period) -> Bool { customer.signed_up <= period.last }
 
-spec fn is_known_active(customer: Customer, period: Period, coverage: Coverage) -> Bool {
-  coverage.observes(period, customer.source) and customer.is_active_in(period)
+spec fn is_known_active(
+  customer: Customer,
+  period: Period,
+  coverage: Coverage,
+  min_visits: MinVisits,
+) -> Bool {
+  coverage.observes(period, customer.source) and customer.is_active_in(period, min_visits)
 }
 
 // How many customers made each move.
@@ -73,10 +87,12 @@ pub fn Movement.between(
   period: Period,
   customers: [Customer],
   coverage: Coverage,
+  min_visits: MinVisits,
 ) -> Movement {
   claim every move: Move {
-    result.count(move)
-      == customers.count(customer => move_of(customer, before, period, coverage) == move)
+    result.count(move) == customers.count(
+      customer => move_of(customer, before, period, coverage, min_visits) == move
+    )
   }
 
   claim result.total() == customers.count(customer => customer.signed_up <= before.last)
@@ -88,7 +104,9 @@ pub fn Movement.between(
     invariant counts[0] + counts[1] + counts[2] + counts[3] + counts[4]
       == customers[..at].count(other => other.signed_up <= before.last)
 
-    if move_of(customer, before, period, nearby) is some(move) { counts[Int(move)] += 1 }
+    if move_of(customer, before, period, nearby, min_visits) is some(move) {
+      counts[Int(move)] += 1
+    }
   }
 
   Movement { counts }

@@ -11,7 +11,7 @@ fn in_march(coverage: Coverage) -> List<Size> {
     customer("search", "2024-01-05", ["2024-04-01"]),
     customer("ads", "2024-03-01", ["2024-02-01"]),  // This one is new, so makes no move.
   ]
-  movement = Movement.between(month("2024-02"), month("2024-03"), everyone, coverage)
+  movement = Movement.between(month("2024-02"), month("2024-03"), everyone, coverage, min_visits: 1)
   Move.all.map(move => movement.count(move))
 }
 

@@ -1,7 +1,7 @@
 // The customers, laid out by week or by month. Every table is drawn from one of these.
 import ./cohorts { Cohort, are_groups_of }
 import ./coverage { Coverage }
-import ./customers { Customer, are_in_sign_up_order }
+import ./customers { Customer, MinVisits, are_in_sign_up_order }
 import ./periods { Period, Unit }
 import ./timeline { Timeline }
 
@@ -12,6 +12,7 @@ pub type Study {
   pub readonly unit: Unit,
   pub readonly customers: [Customer],
   pub readonly coverage: Coverage,
+  pub readonly min_visits: MinVisits,
   pub readonly timeline: Timeline,
   pub readonly cohorts: List<Cohort>,
 }
@@ -19,17 +20,32 @@ pub type Study {
   claim @timeline.spans(@coverage.through)
   claim are_groups_of(@cohorts, @customers, @timeline)
 
-pub fn Study.new(unit: Unit, customers: [Customer], coverage: Coverage) -> Study {
+pub fn Study.new(
+  unit: Unit,
+  customers: [Customer],
+  coverage: Coverage,
+  min_visits: MinVisits,
+) -> Study {
   require customers.map(customer => customer.signed_up).is_sorted()
   claim if succeeds {
-    result.unit == unit and result.customers == customers and result.coverage == coverage
+    result.unit == unit
+      and result.customers == customers
+      and result.coverage == coverage
+      and result.min_visits == min_visits
   }
 
   through = coverage.through
   first = min(customers.first()?.signed_up else through, through)
   last = max(customers.last()?.signed_up else through, through)
   timeline = Timeline.between(unit, first, last)
-  Study { unit, customers, coverage, cohorts: cohorts.group(customers, timeline), timeline }
+  Study {
+    unit,
+    customers,
+    coverage,
+    min_visits,
+    cohorts: cohorts.group(customers, timeline),
+    timeline,
+  }
 }
 
 pub fn Study.label_of(self, cohort: Cohort) -> Str { @timeline.periods[cohort.start].label }

@@ -158,7 +158,9 @@ spec fn Finding.rests_on(
       any days_after: List<Period> {
         are_days_of(days_before, @parts, study.unit, before)
           and are_days_of(days_after, @parts, study.unit, after)
-          and @comparison.counts_everybody(earlier, days_before, later, days_after)
+          and @comparison.counts_everybody(
+            earlier, days_before, later, days_after, study.min_visits,
+          )
       }
     }
 }

@@ -1,11 +1,18 @@
 // How the claims of `at_age` and `on_days` follow from what each snapshot holds.
 part of comparisons
 
-spec fn Snapshot.shows(self, cohort: Cohort, period: Period, coverage: Coverage) -> Bool {
+spec fn Snapshot.shows(
+  self,
+  cohort: Cohort,
+  period: Period,
+  coverage: Coverage,
+  min_visits: MinVisits,
+) -> Bool {
   every source: Text {
     @by_source.has(source) == has_source(cohort, source)
       and @hides(source) == is_hidden(source, cohort, period, coverage)
-      and (@hides(source) or is_retention_of(@retention_of(source), source, cohort, period))
+      and (@hides(source)
+        or is_retention_of(@retention_of(source), source, cohort, period, min_visits))
   }
 }
 
@@ -15,10 +22,11 @@ spec fn is_entry_of(
   cohort: Cohort,
   period: Period,
   coverage: Coverage,
+  min_visits: MinVisits,
 ) -> Bool {
   has_source(cohort, source)
     and (retention.observed > 0) == coverage.observes(period, source)
-    and (retention.observed == 0 or is_retention_of(retention, source, cohort, period))
+    and (retention.observed == 0 or is_retention_of(retention, source, cohort, period, min_visits))
 }
 
 proof fn one_source(
@@ -28,13 +36,14 @@ proof fn one_source(
   cohort: Cohort,
   period: Period,
   coverage: Coverage,
+  min_visits: MinVisits,
 ) {
   require members.size > 0, members == cohort.members.filter(member => member.source == source)
   require retention.observed == members.count(member => coverage.observes(period, member.source))
   require retention.active == members.count(
-    member => coverage.observes(period, member.source) and member.is_active_in(period)
+    member => coverage.observes(period, member.source) and member.is_active_in(period, min_visits)
   )
-  claim is_entry_of(retention, source, cohort, period, coverage)
+  claim is_entry_of(retention, source, cohort, period, coverage, min_visits)
 
   prove every member in members { member.source == source }
   prove members[0].source == source and cohort.members.has(members[0])
@@ -43,7 +52,7 @@ proof fn one_source(
 spec fn Snapshot.is_of(self, cohort: Cohort, study: Study, age: Age) -> Bool {
   study.timeline.periods.get(cohort.start)?.label == @label
     and study.timeline.periods.get(cohort.start + age) is some(period)
-    and @shows(cohort, period, study.coverage)
+    and @shows(cohort, period, study.coverage, study.min_visits)
 }
 
 spec fn Comparison.is_between(self, earlier: Snapshot, later: Snapshot) -> Bool {
@@ -84,11 +93,11 @@ proof fn fairness(
   prove comparison.compares(study.cohorts[earlier_at], study.cohorts[later_at], study, age)
 }
 
-spec fn Snapshot.counts(self, cohort: Cohort, days: [Period]) -> Bool {
+spec fn Snapshot.counts(self, cohort: Cohort, days: [Period], min_visits: MinVisits) -> Bool {
   every source: Text {
     @by_source.has(source) == has_source(cohort, source)
       and not @hides(source)
-      and is_count_of(@retention_of(source), source, cohort.members, days)
+      and is_count_of(@retention_of(source), source, cohort.members, days, min_visits)
   }
 }
 
@@ -100,15 +109,16 @@ proof fn nobody_is_left_out(
   second: Snapshot,
   later: Cohort,
   after: [Period],
+  min_visits: MinVisits,
 ) {
-  require first.counts(earlier, before), second.counts(later, after)
+  require first.counts(earlier, before, min_visits), second.counts(later, after, min_visits)
   require found.is_between(first, second)
-  claim found.counts_everybody(earlier, before, later, after)
+  claim found.counts_everybody(earlier, before, later, after, min_visits)
 
   prove if found.hidden.size > 0 { found.hidden.has(found.hidden[0]) }
 
-  whole_group(found.sources, change => change.before, earlier, before)
-  whole_group(found.sources, change => change.after, later, after)
+  whole_group(found.sources, change => change.before, earlier, before, min_visits)
+  whole_group(found.sources, change => change.after, later, after, min_visits)
 }
 
 proof fn whole_group(
@@ -116,10 +126,11 @@ proof fn whole_group(
   side: fn(SourceChange) -> Retention,
   cohort: Cohort,
   days: [Period],
+  min_visits: MinVisits,
 ) {
   require sources.all_distinct(change => change.source)
   require every change in sources {
-    is_count_of(side(change), change.source, cohort.members, days)
+    is_count_of(side(change), change.source, cohort.members, days, min_visits)
   }
 
   require every source: Text {
@@ -128,9 +139,9 @@ proof fn whole_group(
 
   claim sources.sum(change => side(change).observed) == cohort.members.size
   claim sources.sum(change => side(change).active)
-    == cohort.members.count(member => is_active_on(member, days))
+    == cohort.members.count(member => is_active_on(member, days, min_visits))
 
-  sources_add_up(sources, side, cohort.members, days)
+  sources_add_up(sources, side, cohort.members, days, min_visits)
 }
 
 // The counts for different sources add up to the count for the members from any of them.
@@ -139,17 +150,22 @@ proof fn sources_add_up(
   side: fn(SourceChange) -> Retention,
   members: [Customer],
   days: [Period],
+  min_visits: MinVisits,
 ) {
   require sources.all_distinct(change => change.source)
-  require every change in sources { is_count_of(side(change), change.source, members, days) }
+  require every change in sources {
+    is_count_of(side(change), change.source, members, days, min_visits)
+  }
+
   claim sources.sum(change => side(change).observed)
     == members.count(member => is_listed(member.source, sources))
-  claim sources.sum(change => side(change).active)
-    == members.count(member => is_listed(member.source, sources) and is_active_on(member, days))
+  claim sources.sum(change => side(change).active) == members.count(
+    member => is_listed(member.source, sources) and is_active_on(member, days, min_visits)
+  )
 
   last = sources.last() else return
   others = sources[..sources.size - 1]
-  sources_add_up(others, side, members, days)
+  sources_add_up(others, side, members, days, min_visits)
   counts_add_up(
     members,
     member => is_listed(member.source, others),
