@@ -996,7 +996,9 @@ fn run_on(world: World, visits: [Visit], options: Str) -> CommandResult {
   write_file("s", world.sign_ups_csv())
   write_file("a", model.activity_csv(visits))
   write_file("o", world.outages_csv())
-  outcome = run_command("s a --outages o --through {world.through()} {options}")
+  outcome = run_command(
+    "s a --outages o --through {world.through()} --min-visits {world.min_visits} {options}"
+  )
   expect outcome.exit_code == if world.has_outage_of_unknown_source() { 1 } else { 0 }
   outcome
 }
@@ -1012,6 +1014,17 @@ fn lines_of(section: Str) -> List<Text> {
 
 // Returns the rows that begin with a period.
 fn rows_of(section: Str) -> List<Text> { lines_of(section).filter(line => line.starts_with("20")) }
+
+// Checks the line that says what active means, and returns the sections after it.
+fn tables_of(printed: Str, world: World) -> List<Str> {
+  var sections = printed.split_text("\n\n").list()
+  if world.min_visits > 1 {
+    first = sections.remove(0)
+    expect first == "Active means at least {world.min_visits} visits."
+  }
+
+  sections
+}
 
 fn expect_changes(sections: [Str], changes: [Change]) {
   newest = changes.last() else {
@@ -1039,7 +1052,7 @@ fn expect_as_modeled(world: World, unit: Unit, age: Age, periods: Age = 99) {
   }
 
   is_weekly = unit == :week
-  sections = printed.split_text("\n\n").list()
+  sections = tables_of(printed, world)
   rows = world.retention_rows(is_weekly, periods)
   expect rows_of(sections[0]) == rows
   ages = rows.first().map(oldest => oldest.words().count() - 2) else 0
@@ -1057,7 +1070,7 @@ test "the tables match a simple model" (world: World, unit: Unit, age: SmallAge)
 }
 
 test "a crowd's tables match the model at each age" (seed: Int) with scenarios {
-  world = World.crowded(seed)
+  world = World.crowded(seed).with_repeat_visits(seed)
   with_tool(() => {
     for age in 1..=2 { expect_as_modeled(world, :month, age) }
     expect_as_modeled(world, :week, age: 1)
@@ -1075,7 +1088,7 @@ fn expect_verdicts_as_modeled(world: World, unit: Unit, age: Age) {
 
   expect outcome.stderr == world.warnings(unit == :week)
   modeled = world.verdict_rows(unit == :week, age)
-  sections = outcome.stdout.split_text("\n\n").list()
+  sections = tables_of(outcome.stdout, world)
   rows = rows_of(sections[0])
   expect rows.size == modeled.size
   for at, row in modeled { expect row.allowed.has(rows[at]) }
@@ -1095,7 +1108,7 @@ test "the verdicts match the model" (world: World, unit: Unit, age: SmallAge) wi
 }
 
 test "the verdicts on groups of about 30 match the model" (seed: Int, unit: Unit) with scenarios {
-  world = World.shifting(seed, unit == :week)
+  world = World.shifting(seed, unit == :week).with_repeat_visits(seed)
   with_tool(() => {
     for age in 1..=2 { expect_verdicts_as_modeled(world, unit, age) }
   })
@@ -1105,7 +1118,7 @@ test "duplicates, the order of rows and activity that tracking missed change no 
   seed: Int,
   unit: Unit,
 ) with scenarios {
-  world = World.shifting(seed, unit == :week)
+  world = World.shifting(seed, unit == :week).with_repeat_visits(seed)
   doubled = World { ..world, sign_ups: world.sign_ups.reversed() + world.sign_ups }
   with_tool(() => {
     printed = run_on(world, world.visits, "--verdict").stdout
@@ -1115,7 +1128,7 @@ test "duplicates, the order of rows and activity that tracking missed change no 
 }
 
 test "the warnings for patchy activity match the model" (seed: Int, unit: Unit) with scenarios {
-  world = World.patchy(seed)
+  world = World.patchy(seed).with_repeat_visits(seed)
   with_tool(() => {
     expect run_on(world, world.visits, "--by {unit}").stderr == world.warnings(unit == :week)
   })
@@ -1139,7 +1152,7 @@ test "a possible outage that's listed as printed is no longer reported" (seed: I
 }
 
 test "duplicates and the order of rows change no warning" (seed: Int) with scenarios {
-  world = World.patchy(seed)
+  world = World.patchy(seed).with_repeat_visits(seed)
   shuffled = World {
     ..world,
     sign_ups: world.sign_ups.reversed() + world.sign_ups,
@@ -1182,6 +1195,46 @@ test "repeated sign-ups, their order and activity from before them change no fig
     printed = printed_for(world, world.visits, unit)
     expect printed_for(shuffled, world.visits, unit) == printed
     expect printed_for(world, world.visits_since_sign_up(), unit) == printed
+  })
+}
+
+// Returns the figures in the retention table, row by row.
+fn retention_figures(printed: Str, world: World) -> List<F64> {
+  tables_of(printed, world)[0].words().filter_map(word => word.strip_suffix("%")?.to_float())
+}
+
+// Returns the row and the column of each cell that says open or outage, and which it says.
+fn gaps_in(printed: Str) -> List<(Int, Int, Text)> {
+  var gaps = List<(Int, Int, Text)>()
+  for row, line in rows_of(printed) {
+    for column, word in line.words().list() {
+      if word is "open" | "outage" { gaps.push((row, column, word)) }
+    }
+  }
+
+  gaps
+}
+
+test "raising --min-visits raises no retention, and changes no open, outage or warning" (
+  seed: Int,
+  unit: Unit,
+) with scenarios {
+  world = World.crowded(seed).with_repeat_visits(seed)
+  if world.has_outage_of_unknown_source() { return }
+
+  lower = World { ..world, min_visits: 1 + seed.floor_mod(3) }
+  higher = World { ..world, min_visits: lower.min_visits + 1 }
+  with_tool(() => {
+    for flag in ["", " --verdict"] {
+      before = run_on(lower, world.visits, "--by {unit}{flag}")
+      after = run_on(higher, world.visits, "--by {unit}{flag}")
+      expect after.stderr == before.stderr
+      expect gaps_in(after.stdout) == gaps_in(before.stdout)
+      if flag != "" { continue }
+
+      lowered = retention_figures(after.stdout, higher)
+      for at, figure in retention_figures(before.stdout, lower) { expect lowered[at] <= figure }
+    }
   })
 }
 

@@ -7,9 +7,10 @@ import time
 pub type Name = ann | bob | cy | di | ed | numbered(u8)
 pub type Source = ads | referral | search
 pub type Offset = Int where 0 <= it <= 100
+pub type Hour = Int where 0 <= it <= 3
 
 pub data SignUp { name: Name, day: Offset, source: Source }
-pub data Visit { name: Name, day: Offset }
+pub data Visit { name: Name, day: Offset, hour: Hour? = none }
 pub data Gap { first: Offset, extra_days: Int where 0 <= it <= 3, source: Source? }
 
 pub data World {
@@ -17,6 +18,7 @@ pub data World {
   visits: List<Visit>,
   gaps: List<Gap> where it.size <= 3,
   days_cut: Offset,
+  min_visits: Int where 1 <= it <= 4 = 1,
 }
 
 // A generated World seldom has two groups with several sources each, and this one usually does.
@@ -84,6 +86,20 @@ pub fn World.shifting(seed: Int, is_weekly: Bool) -> World {
   world
 }
 
+// Adds up to three records on the day of each visit. Some of them are duplicates.
+pub fn World.with_repeat_visits(self, seed: Int) -> World {
+  var rng = random.new(seed), world = self
+  for visit in @visits {
+    for _ in 0..rng.below(4) {
+      world.visits.push(Visit { ..visit, hour: Hour.of(rng.below(5)) })
+    }
+  }
+
+  rng.shuffle(edit world.visits)
+  world.min_visits = 1 + rng.below(4)
+  world
+}
+
 fn some_gaps(edit rng: random.Rng, last_day: Offset) -> List<Gap> {
   List.filled_by(rng.below(4), _ => Gap {
     first: rng.below(last_day + 1),
@@ -104,7 +120,12 @@ pub fn World.sign_ups_csv(self) -> Text {
 }
 
 pub fn activity_csv(visits: [Visit]) -> Text {
-  "customer,date\n" + visits.map(visit => "{visit.name},{date(visit.day)}\n").join("")
+  rows = visits.map(visit => {
+    time_of_day: Text = if visit.hour is some(hour) { "T0{hour}:00:00Z" } else { "" }
+    "{visit.name},{date(visit.day)}{time_of_day}\n"
+  })
+
+  "customer,date\n" + rows.join("")
 }
 
 pub fn World.outages_csv(self) -> Text {
@@ -167,9 +188,8 @@ fn World.sees(self, who: SignUp, span: Span) -> Bool {
 }
 
 fn World.is_active(self, who: SignUp, span: Span) -> Bool {
-  span.days.any(
-    day => who.day == day or @visits.any(visit => visit.name == who.name and visit.day == day)
-  )
+  records = @visits.filter(visit => visit.name == who.name and span.days.has(visit.day))
+  span.days.has(who.day) or Set.of(records).size >= @min_visits
 }
 
 fn World.has_begun(self, span: Span) -> Bool { span.days.any(day => date(day) <= @through()) }
@@ -312,7 +332,8 @@ fn World.possible_outages(self) -> List<Text> {
 // Returns the first and last days of a source's possible outages, or with none, of everybody's.
 fn World.possible_runs(self, source: Source?) -> List<(Int, Int)> {
   people = @people().filter(who => source is none or who.source == source)
-  visits = Set.of(@visits.filter(visit => date(visit.day) <= @through()))
+  counted = @visits.filter(visit => date(visit.day) <= @through())
+  visits = Set.of(counted.map(visit => Visit { ..visit, hour: none }))
   var silent = List<Int>(), busy = List<Int>()
   for day in 0..=100 {
     count = people.count(who => who.day < day and visits.has(Visit { name: who.name, day }))
