@@ -25,7 +25,7 @@ pub fn Customer.is_active_in(self, period: Period, min_visits: MinVisits) -> Boo
   claim result
     == (period.has(@signed_up) or @visits.count(visit => period.has(visit.day)) >= min_visits)
 
-  period.has(@signed_up) or @has_visits_in(period, min_visits)
+  period.has(@signed_up) or @has_visits_between(period.first, period.last, min_visits)
 }
 
 // The visits on all of these days are counted together.
@@ -35,21 +35,36 @@ pub fn Customer.is_active_on(self, days: [Period], min_visits: MinVisits) -> Boo
 
 fn is_among(day: Day, days: [Period]) -> Bool { days.any(period => period.has(day)) }
 
-pub fn Customer.has_visits_in(self, period: Period, min_visits: MinVisits) -> Bool {
-  at = @visits.partition_point(visit => visit.day < period.first)
-  @visits[at..].get(min_visits - 1) is some(visit) and visit.day <= period.last
+// Both days are included.
+pub fn Customer.has_visits_between(self, first: Int, last: Int, min_visits: MinVisits) -> Bool {
+  claim result == (@visits.count(visit => first <= visit.day <= last) >= min_visits)
+
+  at = @visits.partition_point(visit => visit.day < first)
+  @visits[at..].get(min_visits - 1) is some(visit) and visit.day <= last
 }
 
 pub spec fn Customer.has_record_on(self, day: Int) -> Bool {
   @visits.any(visit => visit.day == day)
 }
 
-fn Customer.record(edit self, visit: Visit) {
-  claim @only_adds(visit, old self)
-  claim if (old @visits).has(visit) { identical(self, old self) }
+// A day keeps no more than `min_visits`, since more would change nothing. Otherwise a customer who
+// is seen every minute would make each insertion slow.
+fn Customer.record(edit self, visit: Visit, min_visits: MinVisits) {
+  claim @has_recorded(visit, min_visits)
+  claim if (old self).has_recorded(visit, min_visits) {
+    identical(self, old self)
+  } else {
+    @only_adds(visit, old self)
+  }
 
+  if @has_visits_between(visit.day, visit.day, min_visits) { return }
   at = @visits.partition_point(known => known < visit)
   if @visits.get(at) != visit { @visits.insert(at, visit) }
+}
+
+// The visit is there, or its day has enough without it.
+pub spec fn Customer.has_recorded(self, visit: Visit, min_visits: MinVisits) -> Bool {
+  @visits.has(visit) or @visits.count(other => other.day == visit.day) >= min_visits
 }
 
 pub spec fn Customer.only_adds(self, visit: Visit, before: Customer) -> Bool {
@@ -91,26 +106,36 @@ pub fn Roster.sign_up(edit self, id: Str, day: Day, source: Str) {
   }
 }
 
-// Call this only after all of the sign-ups.
-pub fn Roster.record_activity(edit self, id: Str, visit: Visit) {
-  // A duplicate changes nothing, however many other records came between.
-  claim if (old self).has_recorded(id, visit) { identical(self, old self) }
-  claim @has_recorded(id, visit)
+// Call this only after all of the sign-ups, and with the `min_visits` that the tables will use.
+pub fn Roster.record_activity(edit self, id: Str, visit: Visit, min_visits: MinVisits) {
+  // A duplicate changes nothing, however many other records came between. Nor does a visit on a
+  // day that has enough.
+  claim if (old self).has_recorded(id, visit, min_visits) { identical(self, old self) }
+  claim @has_recorded(id, visit, min_visits)
   claim every other_id: Text {
     every other_visit: Visit {
-      if (old self).has_recorded(other_id, other_visit) { @has_recorded(other_id, other_visit) }
+      if (old self).has_recorded(other_id, other_visit, min_visits) {
+        @has_recorded(other_id, other_visit, min_visits)
+      }
     }
   }
 
-  // The record adds that one visit to that one customer, or else notes an unknown id.
+  // Any other record adds that one visit to that one customer, or else notes an unknown id.
   claim @by_id.has(id) == (old @by_id).has(id) and @differs_only_in(id, old self)
-  claim if (old @by_id).get(id) is some(known) { @by_id[id].only_adds(visit, known) }
+  claim if (old @by_id).get(id) is some(known) and not known.has_recorded(visit, min_visits) {
+    @by_id[id].only_adds(visit, known)
+  }
+
   claim every other: Text {
     @unknown_ids.has(other)
       == ((old @unknown_ids).has(other) or (other == id and not @by_id.has(id)))
   }
 
-  if edit @by_id.get(id) is some(customer) { customer.record(visit) } else { @unknown_ids.add(id) }
+  if edit @by_id.get(id) is some(customer) {
+    customer.record(visit, min_visits)
+  } else {
+    @unknown_ids.add(id)
+  }
 }
 
 pub fn Roster.in_sign_up_order(self) -> List<Customer> {
@@ -129,8 +154,12 @@ pub spec fn are_in_sign_up_order(customers: [Customer]) -> Bool {
   }
 }
 
-pub spec fn Roster.has_recorded(self, id: Str, visit: Visit) -> Bool {
-  if @by_id.get(id) is some(customer) { customer.visits.has(visit) } else { @unknown_ids.has(id) }
+pub spec fn Roster.has_recorded(self, id: Str, visit: Visit, min_visits: MinVisits) -> Bool {
+  if @by_id.get(id) is some(customer) {
+    customer.has_recorded(visit, min_visits)
+  } else {
+    @unknown_ids.has(id)
+  }
 }
 
 // No other customer was added, lost or changed.

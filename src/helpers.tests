@@ -23,7 +23,10 @@ pub fn outage(first: Str, last: Str, source: Text? = none) -> Outage {
 pub fn customer(source: Str, signed_up: Str, active: [Str] = []) -> Customer {
   var roster = Roster()
   roster.sign_up("id", day(signed_up), source)
-  for date in active { roster.record_activity("id", Visit { day: day(date) }) }
+  for date in active {
+    roster.record_activity("id", Visit { day: day(date) }, min_visits: 1)
+  }
+
   roster.by_id["id"]
 }
 

@@ -4,7 +4,7 @@ import io
 import time
 import unicode
 import ./coverage { Outage }
-import ./customers { Roster, Visit }
+import ./customers { MinVisits, Roster, Visit }
 import ./periods { Day }
 
 const seconds_per_day = 86_400
@@ -39,9 +39,9 @@ pub fn read_sign_ups(path: Path) -> Roster {
   roster
 }
 
-pub fn read_activity(path: Path, edit roster: Roster) {
+pub fn read_activity(path: Path, edit roster: Roster, min_visits: MinVisits) {
   each_row(path, ["customer", "date"], optional: [], row => {
-    roster.record_activity(customer_id(row), visit_in(row, "date"))
+    roster.record_activity(customer_id(row), visit_in(row, "date"), min_visits)
   })
 }
 

@@ -42,7 +42,7 @@ test "columns are found by name, and cells are trimmed" {
   var roster = read_sign_ups(
     file("\u{feff}source,plan,date,customer\r\n\"a, b\",x,2024-01-05, ann\r\n\r\n,x,2024-01-06,bob")
   )
-  read_activity(file("date,customer\n2024-02-01T10:00:00Z,ann\n"), edit roster)
+  read_activity(file("date,customer\n2024-02-01T10:00:00Z,ann\n"), edit roster, min_visits: 1)
   ann = roster.by_id["ann"]
   expect ann.source == "a, b" and ann.signed_up == day("2024-01-05")
   expect ann.visits == [Visit { day: day("2024-02-01"), time: 10h.micros() * 1000 }]
@@ -81,7 +81,7 @@ test "a space of any kind around a cell makes no new customer or source" {
   var roster = read_sign_ups(
     file("customer,date,source\nann,2024-01-05,ads{space}\n{space}ann,2024-02-05,search\n")
   )
-  read_activity(file("customer,date\nann{space},2024-03-01\n"), edit roster)
+  read_activity(file("customer,date\nann{space},2024-03-01\n"), edit roster, min_visits: 1)
   expect roster.by_id.values() == [customer("ads", "2024-01-05", ["2024-03-01"])]
   expect read_outages(file("start,end,source\n2024-02-01,2024-02-01,{space}ads"), roster)
     == [Outage { first: day("2024-02-01"), last: day("2024-02-01"), source: "ads" }]
@@ -122,6 +122,7 @@ test "an empty or wrong export isn't taken to mean that nobody was active" {
   expect read_activity(
     file(each("", "user,date\n", "user,date\nann,2024-01-05\n")),
     edit roster,
+    min_visits: 1,
   ) fails BadInput { line: 1, problem: :missing_column("customer") }
 }
 
@@ -205,6 +206,6 @@ test "two records are one visit just if they're the same moment or the same plai
 
   var roster = just_ann()
   rows = [0, 1].map(at => "ann,{moment_cell(picks[at], zones[at])}\n")
-  read_activity(file("customer,date\n{rows.join("")}"), edit roster)
+  read_activity(file("customer,date\n{rows.join("")}"), edit roster, min_visits: 2)
   expect roster.by_id["ann"].visits.size == if is_duplicate { 1 } else { 2 }
 }

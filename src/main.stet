@@ -55,7 +55,7 @@ fn run(options: Options) {
     coverage.outages = reading(file, path => input.read_outages(path, roster))
   }
 
-  reading(options.activity, path => input.read_activity(path, edit roster))
+  reading(options.activity, path => input.read_activity(path, edit roster, options.min_visits))
 
   customers = roster.in_sign_up_order()
   warn(warnings.unknown_customers(roster))

@@ -59,5 +59,5 @@ fn is_silent(study: Study, period: Period) -> Bool {
   earlier = study.joined_by(period.first - 1)
   earlier.any(customer => study.coverage.observes(period, customer.source))
     and not study.joined_by(period.last)
-      .any(customer => customer.has_visits_in(period, min_visits: 1))
+      .any(customer => customer.has_visits_between(period.first, period.last, min_visits: 1))
 }
