@@ -138,14 +138,16 @@ pub fn Roster.record_activity(edit self, id: Str, visit: Visit, min_visits: MinV
   }
 }
 
-pub fn Roster.in_sign_up_order(self) -> List<Customer> {
+pub fn Roster.in_sign_up_order(take self) -> List<Customer> {
   // Nobody is lost or doubled.
   claim is_permutation(result, @by_id.values())
   claim are_in_sign_up_order(result)
 
-  var customers = @by_id.values()
+  var customers = (take @by_id).values()
   customers.sort_by_int(customer => customer.signed_up)
-  customers
+
+  // This puts their visits in the same order in memory, which speeds up each pass over them.
+  customers.map(customer => copy customer)
 }
 
 pub spec fn are_in_sign_up_order(customers: [Customer]) -> Bool {

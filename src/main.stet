@@ -57,8 +57,8 @@ fn run(options: Options) {
 
   reading(options.activity, path => input.read_activity(path, edit roster, options.min_visits))
 
-  customers = roster.in_sign_up_order()
   warn(warnings.unknown_customers(roster))
+  customers = roster.in_sign_up_order()
   warn(warnings.early_end(customers, coverage))
   for warning in warnings.possible_outages(customers, coverage) { warn(warning) }
 
