@@ -73,6 +73,36 @@ pub spec fn Customer.only_adds(self, visit: Visit, before: Customer) -> Bool {
   }
 }
 
+// On any choice of days, the visits that were kept are enough exactly when all of the records are.
+pub proof fn enough_are_kept(
+  customer: Customer,
+  records: [Visit],
+  min_visits: MinVisits,
+  is_chosen: fn(Day) -> Bool,
+) {
+  require customer.is_from(records, min_visits)
+  claim (customer.visits.count(visit => is_chosen(visit.day)) >= min_visits)
+    == (records.count(visit => is_chosen(visit.day)) >= min_visits)
+
+  kept = customer.visits.filter(visit => is_chosen(visit.day))
+  all = records.filter(visit => is_chosen(visit.day))
+  pigeonhole(kept, visit => visit, all)
+
+  // Either none was left out, or its day is enough by itself.
+  if all.first_where(visit => not kept.has(visit)) is some(left_out) {
+    prove customer.visits.count(visit => visit.day == left_out.day) <= kept.size
+  } else {
+    pigeonhole(all, visit => visit, kept)
+  }
+}
+
+// `records` are all of the customer's, without duplicates.
+pub spec fn Customer.is_from(self, records: [Visit], min_visits: MinVisits) -> Bool {
+  records.all_distinct(visit => visit)
+    and (every visit in records { @has_recorded(visit, min_visits) })
+    and every visit in @visits { records.has(visit) }
+}
+
 pub type Roster {
   pub readonly by_id: Map<Text, Customer> = Map(),
   pub readonly unknown_ids: Set<Text> = Set(),  // These have activity but no sign-up.
