@@ -186,6 +186,13 @@ pub spec fn are_in_sign_up_order(customers: [Customer]) -> Bool {
   }
 }
 
+// They're the same people, whichever of their visits were kept.
+pub spec fn have_same_sign_ups(these: [Customer], those: [Customer]) -> Bool {
+  these.size == those.size and every at, customer in these {
+    customer.signed_up == those[at].signed_up and customer.source == those[at].source
+  }
+}
+
 pub spec fn Roster.has_recorded(self, id: Str, visit: Visit, min_visits: MinVisits) -> Bool {
   if @by_id.get(id) is some(customer) {
     customer.has_recorded(visit, min_visits)

@@ -1,5 +1,6 @@
 // Decides where the retention and movement tables show a figure, and what stands in its place.
 import ./cohorts { Cohort, Retention, is_known_absent }
+import ./customers { Visit, enough_are_kept }
 import ./movement { Move, Movement, all_are_observed, move_of }
 import ./study { Age, Study }
 
@@ -92,4 +93,58 @@ fn kept(movement: Movement) -> Figure {
   if movement.count(:unobserved) > 0 { return :outage }
   stayed = movement.count(:stayed)
   :rate(Retention { active: stayed, observed: stayed + movement.count(:lapsed) })
+}
+
+// Raising --min-visits never raises a figure in the retention table.
+pub proof fn stricter_is_never_higher(loose: Study, strict: Study, group: Int, age: Age) {
+  require loose.is_laid_out_as(strict), loose.min_visits <= strict.min_visits
+  require 0 <= group < loose.cohorts.size
+  require every at, member in loose.cohorts[group].members {
+    any records: List<Visit> {
+      member.is_from(records, loose.min_visits)
+        and strict.cohorts[group].members[at].is_from(records, strict.min_visits)
+    }
+  }
+
+  claim if retention_at(loose, loose.cohorts[group], age) is some(:rate(before))
+      and retention_at(strict, strict.cohorts[group], age) is some(:rate(after)) {
+    after.observed == before.observed and after.active <= before.active
+  }
+
+  period = loose.timeline.periods.get(loose.cohorts[group].start + age) else return
+  these = loose.cohorts[group].members
+  those = strict.cohorts[group].members
+  prove every at in 0..these.size {
+    if is_known_absent(these[at], period, loose.coverage, loose.min_visits) {
+      is_known_absent(those[at], period, strict.coverage, strict.min_visits)
+    }
+  } by {
+    prove every records: List<Visit> {
+      if these[at].is_from(records, loose.min_visits)
+          and those[at].is_from(records, strict.min_visits)
+          and is_known_absent(these[at], period, loose.coverage, loose.min_visits) {
+        is_known_absent(those[at], period, strict.coverage, strict.min_visits)
+      }
+    } by {
+      enough_are_kept(these[at], records, loose.min_visits, day => period.has(day))
+      enough_are_kept(those[at], records, strict.min_visits, day => period.has(day))
+    }
+  }
+}
+
+// --min-visits never changes which cells of the retention table say open or outage.
+pub proof fn same_gaps_in_retention(one: Study, other: Study, group: Int, age: Age) {
+  require one.is_laid_out_as(other), 0 <= group < one.cohorts.size
+  claim every gap in [Figure.open, Figure.outage] {
+    (retention_at(one, one.cohorts[group], age) == gap)
+      == (retention_at(other, other.cohorts[group], age) == gap)
+  }
+}
+
+// Nor does it change which rows of the movement table do.
+pub proof fn same_gaps_in_movement(one: Study, other: Study, at: Int) {
+  require one.is_laid_out_as(other), 1 <= at < one.timeline.periods.size
+  claim every gap in [Figure.open, Figure.outage] {
+    (turnover(one, at).kept == gap) == (turnover(other, at).kept == gap)
+  }
 }

@@ -175,3 +175,27 @@ spec fn are_days_of(days: [Period], parts: [Part], unit: Unit, period: Period) -
 pub spec fn Finding.is_false_alarm(self) -> Bool {
   @judgment.verdict is :worse | :better and @comparison.sources.all(each => behaves_the_same(each))
 }
+
+// --min-visits never changes which rows say open or outage.
+pub proof fn same_gaps_in_verdicts(
+  one: Study,
+  row: Row,
+  other: Study,
+  other_row: Row,
+  at: Int,
+  age: Age,
+) {
+  require one.is_laid_out_as(other), row.is_for(at, one, age), other_row.is_for(at, other, age)
+  claim (row is :open(_)) == (other_row is :open(_))
+  claim (row is :outage(_)) == (other_row is :outage(_))
+
+  is_compared_if_any_shares(row, at, one, age)
+  is_compared_if_any_shares(other_row, at, other, age)
+  prove every earlier in 0..at {
+    share_nothing(one.cohorts[earlier], one.cohorts[at], one, age)
+      == share_nothing(other.cohorts[earlier], other.cohorts[at], other, age)
+  } by {
+    same_usable_parts(one, other, earlier, age)
+    same_usable_parts(one, other, at, age)
+  }
+}

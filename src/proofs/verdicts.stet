@@ -69,3 +69,17 @@ proof fn row_is_right(row: Row, later: Int, windows: [Window], study: Study, age
     }
   }
 }
+
+proof fn is_compared_if_any_shares(row: Row, at: Int, study: Study, age: Age) {
+  require row.is_for(at, study, age)
+  claim (row is :compared(_)) == any earlier in 0..at {
+    not share_nothing(study.cohorts[earlier], study.cohorts[at], study, age)
+  }
+}
+
+proof fn same_usable_parts(one: Study, other: Study, at: Int, age: Age) {
+  require one.is_laid_out_as(other), 0 <= at < one.cohorts.size
+  claim every part: Part {
+    can_use(one.cohorts[at], part, one, age) == can_use(other.cohorts[at], part, other, age)
+  }
+}
