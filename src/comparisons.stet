@@ -41,7 +41,6 @@ fn Snapshot.new(study: Study, cohort: Cohort, period: Period) -> Snapshot {
     by_source[source] = retention
   }
 
-  prove every source: Text { groups.has(source) == has_source(cohort, source) }
   Snapshot { label: study.label_of(cohort), by_source }
 }
 

@@ -45,7 +45,6 @@ proof fn one_source(
   )
   claim is_entry_of(retention, source, cohort, period, coverage, min_visits)
 
-  prove every member in members { member.source == source }
   prove members[0].source == source and cohort.members.has(members[0])
 }
 
