@@ -84,6 +84,24 @@ Its limits:
 - Before and After count who was active on the listed days. They don't mean that the others left, and rows with different days can't be compared.
 - A source that's in only one of the groups counts wholly as mix, so renaming a source hides a change in its behavior.
 
+## Following the regulars
+By default, one visit makes a customer active in a week or a month. With `--min-visits N` it takes N, in every table. Of August's group, 60.4% came back in September, but only 22.2% came three times.
+
+    tmp/main tmp/demo/signups.csv tmp/demo/activity.csv --outages tmp/demo/outages.csv --through 2021-03-10 --by month --min-visits 3
+
+```text
+Active means at least 3 visits.
+
+Retention: the share of each starting group that's active, by months since sign-up
+Group    Customers      +1      +2      +3      +4      +5    +6    +7
+2020-08       5000   22.2%   16.4%  outage    8.8%  outage  4.7%  open
+2020-09       5000   21.5%  outage   12.7%  outage    6.2%  open
+...
+```
+Signing up still makes a customer active in their starting period. With `--verdict`, it takes N visits over all of the row's days together. The warnings are the same whatever N is.
+
+Each record in the activity file is a visit, but duplicates still change nothing. Two records are duplicates if they have the same customer, and the same plain date or the same moment in any zone, whatever their other columns say. **So several visits in a day need timestamps.** In a file of plain dates, N counts days.
+
 ## Your own data
 Each file is CSV in UTF-8 with a header, and other columns are ignored. A date is `2021-01-31`, or an RFC 3339 timestamp, which counts on its day in UTC. Sources are put in lower case, by Unicode's rules, and customer ids keep their case.
 
@@ -96,6 +114,7 @@ Each file is CSV in UTF-8 with a header, and other columns are ignored. A date i
 | `--by week`, `--by month` | Prints just those tables, and not both. Weeks are ISO weeks. |
 | `--periods N` | Follows each group for N periods. The default is 12. |
 | `--age N` | Compares groups N periods after they signed up. The default is 1. |
+| `--min-visits N` | Counts a customer as active only with N visits or more. N is a whole number, at least 1. The default is 1. |
 | `--verdict` | Prints the verdicts in place of the usual tables. `--periods` then has no effect. |
 
 The tool takes `--through` and the outages at their word. It warns if activity stops before `--through`, if an observed period has none at all, or if an id has no sign-up. It also warns of possible outages, on standard error:
@@ -111,16 +130,18 @@ The ten longest are printed, and any others are counted. This misses gaps in thi
 
 ## How sure it is
 **Proved,** from the rows that were read to the numbers that go into the tables:
-- A customer keeps a sign-up from their earliest day, and a sign-up changes nobody else. A record of activity adds just that day to just that customer, and recording it again changes nothing.
+- A customer keeps a sign-up from their earliest day, and a sign-up changes nobody else. A record of activity adds just that visit to just that customer, unless its day already has `--min-visits` of them, and recording it again changes nothing.
+- A customer is active in a period exactly if they signed up in it, or made at least `--min-visits` different visits in it. The visits that a full day leaves out never change that.
 - Sorting and grouping lose nobody and double nobody. Each customer is in exactly one starting group, that of their sign-up, and counts at most once in a period.
-- A retention cell is about the period that many places after the group's own. It has a figure exactly when every member was tracked on every day of it, and is `open` exactly when it has begun and isn't over. Only those who did nothing in it lower the figure.
+- A retention cell is about the period that many places after the group's own. It has a figure exactly when every member was tracked on every day of it, and is `open` exactly when it has begun and isn't over. Only those who made too few visits in it lower the figure.
+- For the same groups and records, raising `--min-visits` never raises a figure in the retention table. It never changes which cells and rows say `open` or `outage`, in any table.
 - A movement row counts each earlier customer once. They stay, lapse, return or are still away exactly when both periods were fully observed and show that. `Kept` is `open` or `outage` exactly when the period isn't over or somebody was unobserved.
 - Without `--verdict`, a comparison sets a group beside an earlier one at the same age. A source that's hidden in either is left out of both, exactly those sources are listed as hidden, and every other member is counted once. Which groups are paired, and that none is skipped, is only tested.
 - Behavior and mix add up to the change that's shown. If no source's retention changed, behavior is 0, and if no source's share changed, mix is 0. A source that's in only one of the groups counts wholly as mix.
 - Each is within 0.15 points of Kitagawa's formula, taken with shares and rates to nine places, plus 0.0000002 points for each source.
 - A percentage is rounded to the nearest tenth.
 - With `--verdict`, each group but the first gets a row, oldest first, exactly when its period has begun. It's compared with the latest earlier group that shares a usable part, on exactly the parts that they share, and otherwise is `open` or `outage` as above.
-- On such a row's days, every member of each group was tracked. Each counts once, in their source and in the totals, and is active exactly if they were on one of those days. No source is left out.
+- On such a row's days, every member of each group was tracked. Each counts once, in their source and in the totals, and is active exactly if they made enough visits on those days together. No source is left out.
 - The verdict follows from the groups' sizes, Behavior and Margin as above. If no source's share of active customers changed, it's never `worse` or `better`. Margin is at least 0.1, but its value is only tested.
 - The warning that activity stops early is raised exactly when customers have records before the `--through` day and none on it.
 - The possible outages that are found are exactly those that the rule above gives, and none of them is already listed. Their order, that none comes twice, and the cut after ten are only tested.
@@ -129,6 +150,6 @@ The proofs are about calls that return, so they don't rule out a crash.
 
 **Checked on every run:** Python's periods have no gap or overlap, and reach every sign-up and `--through`. It's proved that periods which pass have each of those days exactly once.
 
-**Only tested:** that those periods are the real weeks and months, reading the files and the options and handing them to the proved code, the pairing of groups without `--verdict`, the wording of Days, printing the `*` mark and the hidden sources in order, which part takes the rounding, the shares in the Sources table, the warnings of unknown ids and of empty periods, printing the warnings, and putting the numbers in their rows and columns. All four printed tables and the warnings are compared with a slow model (src/model.tests), on generated data and at ages 1 to 5. So are the two tables of `--verdict`, at ages 1 to 4.
+**Only tested:** that those periods are the real weeks and months, reading the files and the options and handing them to the proved code, which timestamps are the same moment, that `--min-visits` changes no warning, the pairing of groups without `--verdict`, the wording of Days, printing the `*` mark and the hidden sources in order, which part takes the rounding, the shares in the Sources table, the warnings of unknown ids and of empty periods, printing the warnings, and putting the numbers in their rows and columns. All four printed tables and the warnings are compared with a slow model (src/model.tests), on generated data and at ages 1 to 5. So are the two tables of `--verdict`, at ages 1 to 4. Both comparisons take `--min-visits` from 1 to 4.
 
-A million customers with three million records over eight months take about 4 seconds and 350 MB. The time grows with customers times weeks, and faster if an outage lasts for years: ten years with 3,000 sources, nine of them under an outage, take about a minute. With `--verdict`, each of those takes about 2 seconds.
+A million customers with three million records over eight months take about 4 seconds and 420 MB. The time grows with customers times weeks, and faster if an outage lasts for years: ten years with 3,000 sources, nine of them under an outage, take about a minute. With `--verdict`, each of those takes about 2 seconds. A very high `--min-visits` is slow if one customer has a huge number of records that aren't oldest first: 320,000 of them, a minute apart, take 0.2 seconds with 100, and 20 with 1,000.
