@@ -129,27 +129,42 @@ The tables still count those days until you list them as an outage. The tool loo
 The ten longest are printed, and any others are counted. This misses gaps in thin data and tracking that's only partly down, and a silent weekend can set it off.
 
 ## How sure it is
-**Proved,** from the rows that were read to the numbers that go into the tables:
-- A customer keeps a sign-up from their earliest day, and a sign-up changes nobody else. A record of activity adds just that visit to just that customer, unless its day already has `--min-visits` of them, and recording it again changes nothing.
-- A customer is active in a period exactly if they signed up in it, or made at least `--min-visits` different visits in it. The visits that a full day leaves out never change that.
-- Sorting and grouping lose nobody and double nobody. Each customer is in exactly one starting group, that of their sign-up, and counts at most once in a period.
-- A retention cell is about the period that many places after the group's own. It has a figure exactly when every member was tracked on every day of it, and is `open` exactly when it has begun and isn't over. Only those who made too few visits in it lower the figure.
-- For the same groups and records, raising `--min-visits` never raises a figure in the retention table. It never changes which cells and rows say `open` or `outage`, in any table.
-- A movement row counts each earlier customer once. They stay, lapse, return or are still away exactly when both periods were fully observed and show that. `Kept` is `open` or `outage` exactly when the period isn't over or somebody was unobserved.
-- Without `--verdict`, a comparison sets a group beside an earlier one at the same age. A source that's hidden in either is left out of both, exactly those sources are listed as hidden, and every other member is counted once. Which groups are paired, and that none is skipped, is only tested.
-- Behavior and mix add up to the change that's shown. If no source's retention changed, behavior is 0, and if no source's share changed, mix is 0. A source that's in only one of the groups counts wholly as mix.
-- Each is within 0.15 points of Kitagawa's formula, taken with shares and rates to nine places, plus 0.0000002 points for each source.
-- A percentage is rounded to the nearest tenth.
-- With `--verdict`, each group but the first gets a row, oldest first, exactly when its period has begun. It's compared with the latest earlier group that shares a usable part, on exactly the parts that they share, and otherwise is `open` or `outage` as above.
-- On such a row's days, every member of each group was tracked. Each counts once, in their source and in the totals, and is active exactly if they made enough visits on those days together. No source is left out.
-- The verdict follows from the groups' sizes, Behavior and Margin as above. If no source's share of active customers changed, it's never `worse` or `better`. Margin is at least 0.1, but its value is only tested.
-- The warning that activity stops early is raised exactly when customers have records before the `--through` day and none on it.
-- The possible outages that are found are exactly those that the rule above gives, and none of them is already listed. Their order, that none comes twice, and the cut after ten are only tested.
+The proofs run from the rows that were read to the numbers that go into the tables. They take your files at their word: a customer is *tracked* on any day up to `--through` on which no listed outage applies to them. **So activity that's missing for any other reason still looks like customers leaving,** and there may be no warning. Nor do the proofs rule out a crash or a slow run.
 
-The proofs are about calls that return, so they don't rule out a crash.
+**Proved of customers:**
+- A customer who signs up twice keeps the earlier day. A sign-up or a visit changes no other customer.
+- A duplicate record of activity changes nothing.
+- A customer is active in a period exactly if they signed up in it, or made at least `--min-visits` different visits in it.
+- Each customer is in exactly one starting group, that of their sign-up, and counts at most once in a period.
+
+**Proved of the tables:**
+- A retention cell under +N is about the Nth period after the group's own. It has a figure exactly when every member was tracked on every day of it, and is `open` exactly when the period has begun and isn't over. Only those who made too few visits in it lower the figure.
+- A movement row counts each earlier customer once. If they were tracked throughout both periods, they stayed, lapsed, returned or are still away, according to when they were active. Otherwise they're unobserved. `Kept` is `open` until the period is over, and then `outage` exactly if somebody was unobserved.
+- With the same groups and records, raising `--min-visits` never raises a figure in the retention table. Nor does it change which cells and rows say `open` or `outage`, in any table.
+- "Behavior or mix" compares a group with an earlier one at the same age. It leaves a source out of both exactly when its members in either weren't tracked throughout. Every other member counts once.
+- Behavior and Mix add up to Change. If no source's retention changed, Behavior is 0, and if no source's share of the group changed, Mix is 0. A source that's in only one of the groups counts wholly as mix.
+- Behavior and Mix are each within about 0.15 points of Kitagawa's formula. Percentages are rounded to the nearest tenth.
+
+**Proved of `--verdict`:**
+- Each group but the first gets a row, oldest first, exactly when its period has begun. It's compared with the latest earlier group that shares a usable part, on exactly the parts that they share. If there's none, it's `open` until its first part is over, and then `outage`.
+- On a row's days, every member of each group was tracked. Each counts once, in their source and in the totals, and is active exactly if they made enough visits on those days together.
+- The verdict follows from the groups' sizes and the printed Behavior and Margin. If each source has exactly the same rate of activity in both groups, it's never `worse` or `better`.
+- Margin is at least 0.1. Its value is only tested, so it isn't proved that `worse` or `better` is more than chance.
+
+**Proved of the warnings:**
+- The warning that activity stops early is raised exactly when customers have records before the `--through` day and none on it.
+- The possible outages that are found are exactly those that the rule under "Your own data" gives, and none of them is already listed.
 
 **Checked on every run:** Python's periods have no gap or overlap, and reach every sign-up and `--through`. It's proved that periods which pass have each of those days exactly once.
 
-**Only tested:** that those periods are the real weeks and months, reading the files and the options and handing them to the proved code, which timestamps are the same moment, that `--min-visits` changes no warning, the pairing of groups without `--verdict`, the wording of Days, printing the `*` mark and the hidden sources in order, which part takes the rounding, the shares in the Sources table, the warnings of unknown ids and of empty periods, printing the warnings, and putting the numbers in their rows and columns. All four printed tables and the warnings are compared with a slow model (src/model.tests), on generated data and at ages 1 to 5. So are the two tables of `--verdict`, at ages 1 to 4. Both comparisons take `--min-visits` from 1 to 4.
+**Only tested:**
+- Reading the files and the options, and handing them to the proved code. That includes which day a timestamp is on, and which ids, sources and moments are the same, and so which records are duplicates.
+- That Python's periods are the real weeks and months.
+- Which groups "Behavior or mix" pairs, and that it skips none.
+- Which of Behavior and Mix takes the rounding, and the shares in the Sources table.
+- The warnings of unknown ids and of empty periods, and that `--min-visits` changes no warning. For possible outages, their order, that none comes twice, and the cut after ten.
+- All printing: which ages are shown, putting the numbers in their rows and columns, the wording of Days and of the warnings, and the `*` mark with its list of hidden sources.
 
-A million customers with three million records over eight months take about 4 seconds and 420 MB. The time grows with customers times weeks, and faster if an outage lasts for years: ten years with 3,000 sources, nine of them under an outage, take about a minute. With `--verdict`, each of those takes about 2 seconds. A very high `--min-visits` is slow if one customer has a huge number of records that aren't oldest first: 320,000 of them, a minute apart, take 0.2 seconds with 100, and 20 with 1,000.
+The tests compare every printed table and the warnings with a slow model (src/model.tests), on generated data. They take `--min-visits` from 1 to 4, and ages from 1 to 5, or to 4 with `--verdict`.
+
+A million customers with three million records over eight months take about 4 seconds and 420 MB. The time grows with customers times weeks, and faster if an outage lasts for years: ten years with 3,000 sources, nine of them under an outage, take about a minute. With `--verdict`, each of those takes about 2 seconds. A `--min-visits` of about 30 or more is slow if customers have very many records that aren't oldest first. With 100, thirty customers with 105,000 records each take over three minutes newest first, and 2 seconds oldest first.
