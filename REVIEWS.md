@@ -42,3 +42,56 @@ Each of these follows the written rules, but could hurt a user. The worst come f
 7. **Groups that share no source get the smallest Margin.** 60.0% of 1,000 from `ads`, and then 10.0% of 1,000 from `paid`, is Behavior 0.0, Margin 0.1, `unclear`, though no behavior was compared.
 8. **Two sources can look the same.** `café` with a combining accent is apart from `café` without one, so it escapes the other's outage, and shows 0.0%.
 9. **Placeholder sign-ups flood the tables.** 20,000 of them dated 0001-01-01 make the demo print 130,000 lines, in 16 seconds.
+
+## 2027-01-08, at f71ab39 (a second look, with the same code)
+One more bug, again in speed. I found no figure that breaks the written rules.
+
+### What I tried
+- Long outages files, and the same outages written in different ways.
+- The call to Python: a `calendar.py` in the current folder or on `PYTHONPATH`, another zone and locale, and a bad `PATH`, `HOME` or `TMPDIR`. Also the program moved, reached by a link, run 16 times at once, and paused for 70 seconds. The tables never changed.
+- Closed standard streams, 2,000 columns, huge cells, 300,000 sources, and `--periods 1000000` with a sign-up in the year 1.
+- Greek and Turkish capitals in sources, and pasting a warning's source into the outages file. Of eight odd names, only one with a direction mark was refused, since the warning escapes it.
+- Where two rules meet, as in the cases for the owner below.
+
+### Bugs
+**1. A million customers take minutes if the outages file has many rows, even with `--verdict`.** This makes five years of data from 999 sources, with three million records:
+
+```python
+from datetime import date, timedelta
+D = [str(date(2019, 1, 7) + timedelta(i)) for i in range(2000)]
+def write(name, head, rows): open(name, "w").write(head + "\n" + "\n".join(rows) + "\n")
+write("s.csv", "customer,date,source", (f"c{c},{D[c % 1820]},campaign{c % 999}" for c in range(10**6)))
+write("a.csv", "customer,date", (f"c{c},{D[c % 1820 + k]}" for c in range(10**6) for k in (1, 8, 30)))
+write("one.csv", "start,end", [f"{D[0]},{D[1455]}"])
+write("daily.csv", "start,end", (f"{d},{d}" for d in D[:1456]))
+write("blank.csv", "start,end", (f"{d},{d}" for d in D[45:1820:91]))
+write("by_source.csv", "start,end,source", (f"{d},{d},campaign{s}" for d in D[45:1820:91] for s in range(999)))
+write("weekly.csv", "start,end", (f"{d},{d}" for d in D[6:1820:7]))
+```
+
+    tmp/main s.csv a.csv --through 2023-12-31 --outages daily.csv --verdict
+
+| Outages | Rows | Seconds |
+|-|-|-|
+| one.csv: the first four years | 1 | 7 |
+| daily.csv: the same, with a row for each day | 1,456 | **129** |
+| blank.csv: one day in each quarter | 20 | 8 |
+| by_source.csv: the same, with a row for each source | 19,980 | **392** |
+| weekly.csv: every Sunday | 260 | 38 |
+
+- Right: seconds. The two files of each pair mean the same, and give the same output, byte for byte. A query for untracked days, or for untracked days and sources, would give the long form.
+- Seen: the times above. Without `--verdict`, daily.csv takes 150 seconds against one.csv's 15.
+- README.md warns only of an outage that lasts for years, and says that `--verdict` then takes about 2 seconds. It sets no limit on the number of outages.
+
+### For the owner to decide
+None of these breaks a written rule, but each could hurt a user. The worst come first.
+
+1. **East of UTC, an unfinished day can give `worse`, with no warning.** 100 customers sign up on 2024-01-01, and 100 on 01-08. All come on every later day: 40 of each group at `08:00:00+09:00`, and the rest at noon. The export is complete through January 15 in Tokyo. `--through 2024-01-15 --by week --verdict` shows 100.0% and then 60.0%, `worse`, since the UTC day had nine hours to run. README.md says that timestamps count in UTC, but its line on `--through` doesn't mention UTC, nor does `--help`.
+2. **One customer can turn mix into behavior, and give `worse`.** January and February each have 1,000 from web, half of them active. February also has 1,000 from a new source, tv, 100 of them active. `--verdict` gives Behavior 0.0, Mix -20.0, `unclear`. Add one active tv customer to January, such as a tester. Now it's Behavior -22.5, Mix +2.5, Margin 15.5, `worse`. Should `too few` look at each source too?
+3. **With `--min-visits`, the usual tables show drops where nobody's habits changed.** README.md warns of neither of these.
+   - A short month: 100 customers from December 2022 come every third day, staggered. With N = 10, January is 100.0%, February 34.0% and March 100.0%, and 66 of them lapse.
+   - New customers: 100 come daily. In February 400 more sign up, who come once a month. With N = 3, March's Kept falls from 100.0% to 20.0%, though no regular left.
+4. **A column headed `Source`, or ` source`, turns one source's outage into everybody's.** It's ignored as another column, with no warning. With that header in the demo's outages.csv, January's Unobserved goes from 7,409 to 25,000, and December's comparisons vanish.
+5. **`--verdict` prints a rate when nobody could have reached N.** With plain dates, `--by week --min-visits 3` and `--through` a Tuesday, a group that comes every day and a group that never comes are both 0.0%. The row is `unclear`, with a Margin of 0.1. A day later it's -100.0, `worse`.
+6. **A later sign-up with a blank source wins on the same day.** 100 sign up from `app` at 09:00, and 15 of them are logged again at 17:00 with no source. Those 15 become `(none)`, so in a listed week-long outage of `app` they count as lapsed.
+7. **A row of over 1 MiB stops the run,** even if the long cell is in a column that's ignored. The message is clear, but README.md doesn't give the limit.
