@@ -537,6 +537,152 @@ test "verdicts with no figures have no Sources table, and still have warnings" w
   })
 }
 
+test "one tester doesn't turn a new source's mix into behavior" with scenarios {
+  with_no_customers(() => {
+    add_rows("s", 1, 1000, "2024-01-01,web")
+    add_rows("s", 1001, 2000, "2024-02-01,web")
+    add_rows("s", 2001, 3000, "2024-02-01,tv")
+    add_rows("s", 3001, 3001, "2024-01-01,tv")
+    add_rows("a", 1, 500, "2024-02-02")
+    add_rows("a", 1501, 2100, "2024-03-02")
+    add_rows("a", 3001, 3001, "2024-02-02")
+
+    command = "s a --through 2024-03-31 --by month"
+    expect rows_of(run_command(command).stdout).last()
+      == "2024-01 to 2024-02 50.0% 30.0% -20.0 0.0 -20.0"
+    expect rows_of(run_command("{command} --verdict").stdout)
+      == ["2024-01 to 2024-02 1-28 50.0% 30.0% -20.0 0.0 -20.0 3.4 unclear"]
+  })
+}
+
+test "a source that's barely in a group still counts in every other figure" with scenarios {
+  with_no_customers(() => {
+    add_rows("s", 1, 100, "2024-01-01,web")
+    add_rows("s", 101, 101, "2024-01-01,tv")
+    add_rows("s", 201, 300, "2024-02-01,web")
+    add_rows("s", 301, 400, "2024-02-01,tv")
+    add_rows("a", 51, 101, "2024-02-02")
+    add_rows("a", 251, 310, "2024-03-02")
+
+    outcome = run_command("s a --through 2024-03-31 --by month --verdict")
+    expect outcome.exit_code == 0
+    expect outcome.stdout == """
+      Verdict: the share active on the same days of month +1
+      Groups              Days  Before  After  Change  Behavior    Mix  Margin  Verdict
+      2024-01 to 2024-02  1-28   50.5%  30.0%   -20.5       0.0  -20.5    10.5  unclear
+      The verdict is on Behavior alone. By chance, about one row in 20 goes beyond its Margin.
+
+      Sources: 2024-01 to 2024-02
+      Source  Share before  Share after  Active before  Active after
+      tv              1.0%        50.0%    100.0% of 1  10.0% of 100
+      web            99.0%        50.0%   50.0% of 100  50.0% of 100
+
+      """
+  })
+}
+
+test "hidden sources are left out of the shares that say who is barely there" with scenarios {
+  with_no_customers(() => {
+    add_rows("s", 1, 20, "2024-01-01,web")
+    add_rows("s", 21, 40, "2024-01-01,tv")
+    add_rows("s", 41, 80, "2024-01-01,app")
+    add_rows("s", 101, 124, "2024-02-01,web")
+    add_rows("s", 125, 125, "2024-02-01,tv")
+    add_rows("a", 9, 24, "2024-02-02")
+    add_rows("a", 41, 60, "2024-02-02")
+    add_rows("a", 113, 125, "2024-03-02")
+    write_file("o", "start,end,source\n2024-02-10,2024-02-10,app\n")
+
+    outcome = run_command("s a --outages o --through 2024-03-31 --by month")
+    expect outcome.exit_code == 0
+    expect outcome.stdout == """
+      Retention: the share of each starting group that's active, by months since sign-up
+      Group    Customers      +1    +2
+      2024-01         80  outage  0.0%
+      2024-02         25   52.0%
+      open: the month isn't over. outage: tracking was down for some or all of the group.
+
+      Movement: what earlier customers did, compared with the month before
+      Period   New  Stayed  Lapsed  Returned  Still away  Unobserved    Kept
+      2024-02   25      16      24         0           0          40  outage
+      2024-03    0      13      28         0          24          40  outage
+      Kept: stayed, out of stayed and lapsed. Unobserved: either month is open or had an outage.
+
+      Behavior or mix: changes in retention at month +1, in percentage points
+      Groups               Before  After  Change  Behavior    Mix
+      2024-01 to 2024-02*   40.0%  52.0%   +12.0      -7.3  +19.3
+      *: a source that an outage hid in one group is left out of both.
+
+      Sources: 2024-01 to 2024-02*
+      Source  Share before  Share after  Retention before  Retention after
+      tv             50.0%         4.0%       20.0% of 20      100.0% of 1
+      web            50.0%        96.0%       60.0% of 20      50.0% of 24
+      *: the shares leave out these hidden sources: app
+
+      """
+  })
+}
+
+test "a source with exactly a tenth of its share isn't barely there" with scenarios {
+  with_no_customers(() => {
+    add_rows("s", 1, 38, "2024-01-01,web")
+    add_rows("s", 39, 40, "2024-01-01,tv")
+    add_rows("s", 101, 120, "2024-02-01,web")
+    add_rows("s", 121, 140, "2024-02-01,tv")
+    add_rows("s", 201, 239, "2024-03-01,web")
+    add_rows("s", 240, 241, "2024-03-01,tv")
+    add_rows("a", 20, 40, "2024-02-02")
+    add_rows("a", 111, 124, "2024-03-02")
+    add_rows("a", 214, 241, "2024-04-02")
+
+    outcome = run_command("s a --through 2024-04-30 --by month --verdict")
+    expect outcome.exit_code == 0
+    expect outcome.stdout == """
+      Verdict: the share active on the same days of month +1
+      Groups              Days  Before  After  Change  Behavior    Mix  Margin  Verdict
+      2024-01 to 2024-02  1-28   52.5%  35.0%   -17.5     -22.0   +4.5    27.0  unclear
+      2024-02 to 2024-03  1-28   35.0%  68.3%   +33.3     +12.1  +21.2    19.5  unclear
+      The verdict is on Behavior alone. By chance, about one row in 20 goes beyond its Margin.
+
+      Sources: 2024-02 to 2024-03
+      Source  Share before  Share after  Active before  Active after
+      tv             50.0%         4.9%    20.0% of 20   100.0% of 2
+      web            50.0%        95.1%    50.0% of 20   66.7% of 39
+
+      """
+  })
+}
+
+test "a source with 30 customers isn't barely there, though one with 29 may be" with scenarios {
+  with_no_customers(() => {
+    add_rows("s", 1, 370, "2024-01-01,web")
+    add_rows("s", 371, 400, "2024-01-01,tv")
+    add_rows("s", 401, 404, "2024-02-01,web")
+    add_rows("s", 405, 440, "2024-02-01,tv")
+    add_rows("s", 501, 871, "2024-03-01,web")
+    add_rows("s", 872, 900, "2024-03-01,tv")
+    add_rows("a", 351, 394, "2024-02-02")
+    add_rows("a", 404, 413, "2024-03-02")
+    add_rows("a", 835, 891, "2024-04-02")
+
+    outcome = run_command("s a --through 2024-04-30 --by month --verdict")
+    expect outcome.exit_code == 0
+    expect outcome.stdout == """
+      Verdict: the share active on the same days of month +1
+      Groups              Days  Before  After  Change  Behavior    Mix  Margin  Verdict
+      2024-01 to 2024-02  1-28   11.0%  25.0%   +14.0     -16.8  +30.8    16.9  unclear
+      2024-02 to 2024-03  1-28   25.0%  14.3%   -10.7      -7.7   -3.0    15.6  unclear
+      The verdict is on Behavior alone. By chance, about one row in 20 goes beyond its Margin.
+
+      Sources: 2024-02 to 2024-03
+      Source  Share before  Share after  Active before  Active after
+      tv             90.0%         7.3%    25.0% of 36   69.0% of 29
+      web            10.0%        92.8%     25.0% of 4  10.0% of 371
+
+      """
+  })
+}
+
 fn write_six_customers() {
   write_file(
     "s",
