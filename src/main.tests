@@ -1260,6 +1260,14 @@ test "the verdicts on groups of about 30 match the model" (seed: Int, unit: Unit
   })
 }
 
+test "sources that are barely in a group match the model" (seed: Int) with scenarios {
+  world = World.lopsided(seed)
+  with_tool(() => {
+    expect_as_modeled(world, :month, age: 1)
+    expect_verdicts_as_modeled(world, :month, age: 1)
+  })
+}
+
 test "duplicates, the order of rows and activity that tracking missed change no verdict" (
   seed: Int,
   unit: Unit,

@@ -32,6 +32,9 @@ pub fn split(sources: [SourceChange]) -> Split? {
     parts.behavior == 0
   }
 
+  // Nor is behavior blamed for what a handful of customers did, in a source that's barely there.
+  claim if result is some(parts) and shows_no_new_behavior(sources) { parts.behavior == 0 }
+
   claim if result is some(parts) {
     is_nearest(parts.before, sources.sum(each => each.before.active), size_before(sources))
       and is_nearest(parts.after, sources.sum(each => each.after.active), size_after(sources))
@@ -117,6 +120,20 @@ spec fn is_close(shown: Percent, sum: Int, source_count: Int) -> Bool {
 
 pub spec fn behaves_the_same(change: SourceChange) -> Bool {
   change.before.active * change.after.observed == change.after.active * change.before.observed
+}
+
+// Each source behaves the same, unless it's barely in one of the groups.
+pub spec fn shows_no_new_behavior(sources: [SourceChange]) -> Bool {
+  every each in sources { behaves_the_same(each) or is_barely_in_either(each, sources) }
+}
+
+// It has under 30 customers in one group, and more than ten times the share in the other.
+spec fn is_barely_in_either(change: SourceChange, sources: [SourceChange]) -> Bool {
+  // These are its two shares, over a common denominator.
+  before = change.before.observed * size_after(sources)
+  after = change.after.observed * size_before(sources)
+  (change.before.observed < 30 and after > 10 * before)
+    or (change.after.observed < 30 and before > 10 * after)
 }
 
 spec fn has_same_shares(sources: [SourceChange]) -> Bool {

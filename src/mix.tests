@@ -58,8 +58,14 @@ test "each part is within 0.15 points of the formula" (drawn: List<(Counts, Coun
     share_after = F64(change.after.observed) / size_after
     rate_before = F64(change.before.active) / F64(change.before.observed)
     rate_after = F64(change.after.active) / F64(change.after.observed)
-    behavior += (rate_after - rate_before) * (share_before + share_after) / 2.0
-    mix += (share_after - share_before) * (rate_before + rate_after) / 2.0
+    (m, n) = (F64(change.before.observed), F64(change.after.observed))
+    if (m < 30.0 and n * size_before > 10.0 * m * size_after)
+        or (n < 30.0 and m * size_after > 10.0 * n * size_before) {
+      mix += share_after * rate_after - share_before * rate_before
+    } else {
+      behavior += (rate_after - rate_before) * (share_before + share_after) / 2.0
+      mix += (share_after - share_before) * (rate_before + rate_after) / 2.0
+    }
   }
 
   expect (F64(parts.behavior.units) - behavior * 1000.0).abs() <= 1.5

@@ -86,6 +86,27 @@ pub fn World.shifting(seed: Int, is_weekly: Bool) -> World {
   world
 }
 
+// It has two groups, in which a source may have a handful of customers, or dozens.
+pub fn World.lopsided(seed: Int) -> World {
+  var rng = random.new(seed)
+  var world = World { sign_ups: [], visits: [], gaps: [], days_cut: 0 }
+  for day in [0, 30] {
+    for source in Source.all {
+      odds = rng.below(5)
+      for _ in 0..[0, 1, 1, 2, 3, 20, 30, 40][rng.below(8)] {
+        name = Name.numbered(u8(world.sign_ups.size))
+        world.sign_ups.push(SignUp { name, day, source })
+        if rng.below(4) < odds {
+          world.visits.push(Visit { name, day: day + 7 + rng.below(25) })
+        }
+      }
+    }
+  }
+
+  world.gaps = some_gaps(edit rng, 100)
+  world
+}
+
 // Adds up to three records on the day of each visit. Some of them are duplicates.
 pub fn World.with_repeat_visits(self, seed: Int) -> World {
   var rng = random.new(seed), world = self
@@ -377,6 +398,20 @@ fn Part.share(self) -> F64 { F64(@size) / F64(@whole) }
 
 fn Part.rate(self) -> F64 { F64(@active) / F64(@size) }
 
+// `other` is the same source's part of the other group.
+fn Part.is_barely_there(self, other: Part) -> Bool {
+  @size < 30 and other.size * @whole > 10 * @size * other.whole
+}
+
+fn Part.share_active(self) -> F64 { F64(@active) / F64(@whole) }
+
+fn is_all_mix(before: Part, after: Part) -> Bool {
+  before.size == 0
+    or after.size == 0
+    or before.is_barely_there(after)
+    or after.is_barely_there(before)
+}
+
 fn Part.rate_cell(self) -> Text {
   if @size == 0 { "-" } else { "{figure(@active, @size)} of {@size}" }
 }
@@ -428,10 +463,12 @@ pub fn World.changes(self, is_weekly: Bool, age: Int) -> List<Change> {
 fn Change.formula(self) -> (F64, F64) {
   var behavior = 0.0, mix = 0.0
   for (_, before, after) in @parts {
-    rate_before = if before.size > 0 { before.rate() } else { after.rate() }
-    rate_after = if after.size > 0 { after.rate() } else { before.rate() }
-    behavior += (rate_after - rate_before) * (before.share() + after.share()) * 500.0
-    mix += (after.share() - before.share()) * (rate_before + rate_after) * 500.0
+    if is_all_mix(before, after) {
+      mix += (after.share_active() - before.share_active()) * 1000.0
+    } else {
+      behavior += (after.rate() - before.rate()) * (before.share() + after.share()) * 500.0
+      mix += (after.share() - before.share()) * (before.rate() + after.rate()) * 500.0
+    }
   }
 
   (behavior, mix)
@@ -545,7 +582,7 @@ fn World.verdict_row(self, earlier: Group, later: Group, is_weekly: Bool) -> Ver
 // It's in tenths of a point, and not rounded.
 fn Change.margin(self) -> F64 {
   var sum = 0.0
-  for (_, before, after) in @parts.filter(each => each.1.size > 0 and each.2.size > 0) {
+  for (_, before, after) in @parts.filter(each => not is_all_mix(each.1, each.2)) {
     w = (before.share() + after.share()) / 2.0
     p = F64(before.active + after.active) / F64(before.size + after.size)
     sum += w.powi(2) * p * (1.0 - p) * (1.0 / F64(before.size) + 1.0 / F64(after.size))

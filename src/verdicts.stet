@@ -2,7 +2,7 @@
 import ./chance { Judgment }
 import ./cohorts { Cohort }
 import ./comparisons { Comparison }
-import ./mix { behaves_the_same }
+import ./mix { shows_no_new_behavior }
 import ./period_parts { Part, is_in_part, is_usable }
 import ./periods { Period, Unit }
 import ./study { Age, Study }
@@ -171,9 +171,9 @@ spec fn are_days_of(days: [Period], parts: [Part], unit: Unit, period: Period) -
   }
 }
 
-// It says that behavior changed, though no source's did.
+// It says that behavior changed, though no source's did, apart from those that are barely there.
 pub spec fn Finding.is_false_alarm(self) -> Bool {
-  @judgment.verdict is :worse | :better and @comparison.sources.all(each => behaves_the_same(each))
+  @judgment.verdict is :worse | :better and shows_no_new_behavior(@comparison.sources)
 }
 
 // --min-visits never changes which rows say open or outage.
