@@ -42,11 +42,11 @@
 - To tell whether an outage ends before it starts, two timestamps are compared as moments, to the nanosecond, and may be equal. If either end is a plain date, the days are compared.
 - Years run from 1 to 9999, as Python's do.
 - Without `--verdict`, a group is compared with the one before it, at the same age, even when a source is hidden and however few customers are left. If either would have nobody, it's compared with the latest group that it can be.
-- A source that's in only one of two groups counts wholly as mix.
+- A source that's barely in one of two groups, or not in it at all, counts wholly as mix: its share times its retention after, less the same before. README.md says what "barely" means.
 - Of behavior and mix, the smaller is rounded and the larger takes the rest, so it may be off by 0.15 points.
 - `--verdict` cuts a week into its seven days, and a month into days 1-7, 8-14, 15-21 and 22-28. A part is usable for a group if none of its days is after `--through`, or in an outage that applies to any member.
 - With `--verdict`, each group but the first gets a row once its period has begun. It's compared with the latest earlier group that shares a usable part, on all that they share. If there's none, the row says `open` if its first part isn't over, or else `outage`, even if the outage was the earlier groups'.
-- Margin is 200 times the square root of the sum of w² × p × (1 − p) × (1/m + 1/n), to the nearest tenth. If that's 0.0, it's 0.1, both as printed and for the verdict. The sum is over the sources in both groups: m and n are a source's customers, w is the mean of its shares, and p is the share of those m + n who were active.
+- Margin is 200 times the square root of the sum of w² × p × (1 − p) × (1/m + 1/n), to the nearest tenth. If that's 0.0, it's 0.1, both as printed and for the verdict. The sum is over the sources that are more than barely in both groups: m and n are a source's customers, w is the mean of its shares, and p is the share of those m + n who were active.
 - The verdict is `too few` if either group has under 30 customers. Otherwise it goes by the printed figures, and a Behavior that only equals the Margin is `unclear`.
 - `--verdict` doesn't allow for the length of a month.
 - With `--verdict`, `--periods` has no effect, though a bad value is still refused.

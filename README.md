@@ -49,6 +49,8 @@ search         71.9%        30.5%     66.6% of 2554    64.1% of 1298
 ```
 Leaving out referrals, which an outage hid, January's group is 17.0 points down, but 15.7 of them come from having more sign-ups from ads. The split is Kitagawa's, and doesn't say whether a change is more than chance.
 
+A source is *barely in* a group if it has under 30 customers there, and its exact share of the other group is more than ten times its share of this one. Shares leave out hidden sources. Such a source counts wholly as mix, like one that's in only one group, so that one tester can't stand for a whole source. Its customers still count in every other figure. This misses a handful of customers whose share changes tenfold or less, and it hides any real change in the behavior of a source that's barely there.
+
 ## Is a drop real?
 `--verdict` compares groups on the same days of their periods, and allows for chance. So it needn't wait for a month to end, and an outage loses only part of one.
 
@@ -82,7 +84,7 @@ Its limits:
 - Holidays aren't allowed for.
 - Nor is the length of a month. Those who sign up in a short one are a little newer in the next, which can give `worse` or `better` in very large groups.
 - Before and After count who was active on the listed days. They don't mean that the others left, and rows with different days can't be compared.
-- A source that's in only one of the groups counts wholly as mix, so renaming a source hides a change in its behavior.
+- A source that's barely in one of the groups, or not in it at all, counts wholly as mix and adds nothing to Margin. So renaming a source hides a change in its behavior.
 
 ## Following the regulars
 By default, one visit makes a customer active in a week or a month. With `--min-visits N` it takes N, in every table. Of August's group, 60.4% came back in September, but only 22.2% came three times.
@@ -142,13 +144,13 @@ The proofs run from the rows that were read to the numbers that go into the tabl
 - A movement row counts each earlier customer once. If they were tracked throughout both periods, they stayed, lapsed, returned or are still away, according to when they were active. Otherwise they're unobserved. `Kept` is `open` until the period is over, and then `outage` exactly if somebody was unobserved.
 - With the same groups and records, raising `--min-visits` never raises a figure in the retention table. Nor does it change which cells and rows say `open` or `outage`, in any table.
 - "Behavior or mix" compares a group with an earlier one at the same age. It leaves a source out of both exactly when its members in either weren't tracked throughout. Every other member counts once.
-- Behavior and Mix add up to Change. If no source's retention changed, Behavior is 0, and if no source's share of the group changed, Mix is 0. A source that's in only one of the groups counts wholly as mix.
-- Behavior and Mix are each within about 0.15 points of Kitagawa's formula. Percentages are rounded to the nearest tenth.
+- Behavior and Mix add up to Change. If no source's retention changed, Behavior is 0, and if no source's share of the group changed, Mix is 0. Behavior is also 0 if the only sources whose retention changed are barely in one of the groups.
+- Behavior and Mix are each within about 0.15 points of Kitagawa's formula, with any source that's barely in a group, or not in it, counted wholly as mix. Percentages are rounded to the nearest tenth.
 
 **Proved of `--verdict`:**
 - Each group but the first gets a row, oldest first, exactly when its period has begun. It's compared with the latest earlier group that shares a usable part, on exactly the parts that they share. If there's none, it's `open` until its first part is over, and then `outage`.
 - On a row's days, every member of each group was tracked. Each counts once, in their source and in the totals, and is active exactly if they made enough visits on those days together.
-- The verdict follows from the groups' sizes and the printed Behavior and Margin. If each source has exactly the same rate of activity in both groups, it's never `worse` or `better`.
+- The verdict follows from the groups' sizes and the printed Behavior and Margin. If each source has exactly the same rate of activity in both groups, or is barely in one of them, it's never `worse` or `better`.
 - Margin is at least 0.1. Its value is only tested, so it isn't proved that `worse` or `better` is more than chance.
 
 **Proved of the warnings:**

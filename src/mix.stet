@@ -3,6 +3,8 @@
 //
 //   behavior = the sum over sources of (change in retention) * (average share of the group)
 //   mix      = the sum over sources of (change in share of the group) * (average retention)
+//
+// A source that's barely in one of the groups adds all of its effect to mix, and none to behavior.
 import ./cohorts { Retention }
 import ./percent { Percent, is_nearest }
 
@@ -20,6 +22,11 @@ const scale = 1_000_000_000
 
 // A tenth of a point in the units of `split`'s sums, which leave their averages doubled.
 const tenth_of_a_point = 2 * scale * scale / 1000
+
+// A source is barely in a group if it has fewer customers than this there, and its share of the
+// other group is more than `max_share_ratio` times as large.
+const min_source_size = 30
+const max_share_ratio = 10
 
 // Returns none if either group has nobody.
 pub fn split(sources: [SourceChange]) -> Split? {
@@ -52,13 +59,17 @@ pub fn split(sources: [SourceChange]) -> Split? {
   for at, change in sources {
     invariant behavior == sources[..at].sum(each => behavior_from(each, sources))
     invariant mix == sources[..at].sum(each => mix_from(each, sources))
-    invariant if sources.all(each => behaves_the_same(each)) { behavior == 0 }
+    invariant if shows_no_new_behavior(sources) { behavior == 0 }
 
     share_before = fraction(change.before.observed, before.observed)
     share_after = fraction(change.after.observed, after.observed)
     (rate_before, rate_after) = rates(change)
-    behavior += (rate_after - rate_before) * (share_before + share_after)
-    mix += (share_after - share_before) * (rate_before + rate_after)
+    if change.is_all_mix(before.observed, after.observed) {
+      mix += 2 * (share_after * rate_after - share_before * rate_before)
+    } else {
+      behavior += (rate_after - rate_before) * (share_before + share_after)
+      mix += (share_after - share_before) * (rate_before + rate_after)
+    }
   }
 
   proof parts_add_up(
@@ -82,6 +93,19 @@ pub fn split(sources: [SourceChange]) -> Split? {
   rounded(before, after, behavior, mix, is_same_mix)
 }
 
+// Whether the source is barely in one of the groups, whose sizes these are. So is one that isn't in
+// it at all.
+pub fn SourceChange.is_all_mix(self, before: Size, after: Size) -> Bool {
+  require before > 0, after > 0
+
+  is_barely_in(@before.observed, before, @after.observed, after)
+    or is_barely_in(@after.observed, after, @before.observed, before)
+}
+
+fn is_barely_in(part: Size, whole: Size, other_part: Size, other_whole: Size) -> Bool {
+  part < min_source_size and i128(other_part) * whole > i128(part) * other_whole * max_share_ratio
+}
+
 pub spec fn size_before(sources: [SourceChange]) -> Int {
   sources.sum(each => each.before.observed)
 }
@@ -94,7 +118,7 @@ spec fn billionths(part: Int, whole: Int) -> Int {
 
 // One source's term in the first formula above, doubled. Shares and rates have nine places.
 spec fn behavior_from(change: SourceChange, sources: [SourceChange]) -> Int {
-  if change.before.observed == 0 or change.after.observed == 0 { return 0 }
+  if is_barely_in_either(change, sources) { return 0 }
   (rate(change.after) - rate(change.before)) * (
     billionths(change.before.observed, size_before(sources))
       + billionths(change.after.observed, size_after(sources))
@@ -103,12 +127,19 @@ spec fn behavior_from(change: SourceChange, sources: [SourceChange]) -> Int {
 
 // The same for the second formula.
 spec fn mix_from(change: SourceChange, sources: [SourceChange]) -> Int {
-  groups = Int(change.before.observed > 0) + Int(change.after.observed > 0)
+  if is_barely_in_either(change, sources) {
+    return 2 * weighted(change.after, size_after(sources))
+      - 2 * weighted(change.before, size_before(sources))
+  }
+
   (
     billionths(change.after.observed, size_after(sources))
       - billionths(change.before.observed, size_before(sources))
-  ) * (rate(change.before) + rate(change.after)) * if groups == 1 { 2 } else { 1 }
+  ) * (rate(change.before) + rate(change.after))
 }
+
+// One source's retention, times its share of a group of this size.
+spec fn weighted(part: Retention, size: Int) -> Int { billionths(part.observed, size) * rate(part) }
 
 spec fn rate(retention: Retention) -> Int { billionths(retention.active, retention.observed) }
 
@@ -157,12 +188,16 @@ pub fn totals(sources: [SourceChange]) -> (Retention, Retention) {
   (before, after)
 }
 
-// A source that's in just one group shows no change of behavior, so its one rate stands for both.
+// The rate is 0 in a group that the source isn't in.
 fn rates(change: SourceChange) -> (Int, Int) {
-  claim if behaves_the_same(change) { result.0 == result.1 }
+  claim result.0 == rate(change.before) and result.1 == rate(change.after)
+  claim if behaves_the_same(change) and change.before.observed > 0 and change.after.observed > 0 {
+    result.0 == result.1
+  }
 
-  before = if change.before.observed > 0 { change.before } else { change.after }
-  after = if change.after.observed > 0 { change.after } else { change.before }
+  SourceChange { before, after, .. } = change
+  if before.observed == 0 { return (0, fraction(after.active, after.observed)) }
+  if after.observed == 0 { return (fraction(before.active, before.observed), 0) }
   proof equal_ratios(before.active * scale, before.observed, after.active * scale, after.observed)
   (fraction(before.active, before.observed), fraction(after.active, after.observed))
 }

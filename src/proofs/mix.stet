@@ -28,9 +28,6 @@ proof fn parts_add_up(sources: [SourceChange], from: Percent, to: Percent) {
   weights_add_up(sources.map(each => each.after), to)
 }
 
-// One source's retention, times its share of a group of this size.
-spec fn weighted(part: Retention, size: Int) -> Int { billionths(part.observed, size) * rate(part) }
-
 proof fn weights_add_up(parts: [Retention], shown: Percent) {
   spec size = parts.sum(each => each.observed)
 
