@@ -683,6 +683,97 @@ test "a source with 30 customers isn't barely there, though one with 29 may be" 
   })
 }
 
+test "a group that a cut-off export leaves with no activity is pointed out" with scenarios {
+  with_no_customers(() => {
+    add_rows("s", 1, 30, "2024-01-01,web")
+    add_rows("s", 31, 60, "2024-02-01,web")
+    add_rows("a", 1, 15, "2024-02-02")
+    add_rows("a", 31, 33, "2024-02-01")
+    add_rows("a", 35, 35, "2024-03-08")
+    add_rows("a", 1, 5, "2024-03-07")
+
+    outcome = run_command("s a --through 2024-03-07 --by month --verdict")
+    expect outcome.exit_code == 0
+    expect outcome.stderr
+      == "retention: warning: monthly groups with no activity after sign-up: 1, the latest being 2024-02\n"
+    expect outcome.stdout == """
+      Verdict: the share active on the same days of month +1
+      Groups              Days  Before  After  Change  Behavior  Mix  Margin  Verdict
+      2024-01 to 2024-02   1-7   50.0%   0.0%   -50.0     -50.0  0.0    22.4    worse
+      The verdict is on Behavior alone. By chance, about one row in 20 goes beyond its Margin.
+
+      Sources: 2024-01 to 2024-02
+      Source  Share before  Share after  Active before  Active after
+      web           100.0%       100.0%    50.0% of 30    0.0% of 30
+
+      """
+  })
+}
+
+test "a group with no activity isn't pointed out if it's small or wasn't tracked" with scenarios {
+  with_no_customers(() => {
+    add_rows("s", 1, 30, "2024-01-01,web")
+    add_rows("s", 31, 60, "2024-01-08,web")
+    add_rows("s", 61, 89, "2024-01-15,web")
+    add_rows("s", 91, 120, "2024-01-22,web")
+    add_rows("s", 121, 150, "2024-01-29,web")
+    add_rows("s", 151, 180, "2024-02-05,web")
+    add_rows("a", 91, 91, "2024-01-23")
+    write_file("o", "start,end,source\n2024-02-05,2024-02-11,\n")
+
+    outcome = run_command("s a --outages o --through 2024-02-11 --by week")
+    expect outcome.exit_code == 0
+    expect outcome.stderr.lines() == [
+      "retention: warning: the last activity that counts is on 2024-01-23, so check --through",
+      "retention: warning: weeks with no activity and no listed outage: 3, the latest being 2024-W05",
+      "retention: warning: weekly groups with no activity after sign-up: 2, the latest being 2024-W02",
+    ]
+    expect outcome.stdout == """
+      Retention: the share of each starting group that's active, by weeks since sign-up
+      Group     Customers      +1      +2      +3      +4      +5
+      2024-W01         30    0.0%    0.0%    0.0%    0.0%  outage
+      2024-W02         30    0.0%    0.0%    0.0%  outage
+      2024-W03         29    0.0%    0.0%  outage
+      2024-W04         30    0.0%  outage
+      2024-W05         30  outage
+      2024-W06         30
+      open: the week isn't over. outage: tracking was down for some or all of the group.
+
+      Movement: what earlier customers did, compared with the week before
+      Period    New  Stayed  Lapsed  Returned  Still away  Unobserved    Kept
+      2024-W02   30       0      30         0           0           0    0.0%
+      2024-W03   29       0      30         0          30           0    0.0%
+      2024-W04   30       0      29         0          60           0    0.0%
+      2024-W05   30       0      30         0          89           0    0.0%
+      2024-W06   30       0       0         0           0         149  outage
+      Kept: stayed, out of stayed and lapsed. Unobserved: either week is open or had an outage.
+
+      Behavior or mix: changes in retention at week +1, in percentage points
+      Groups                Before  After  Change  Behavior  Mix
+      2024-W01 to 2024-W02    0.0%   0.0%     0.0       0.0  0.0
+      2024-W02 to 2024-W03    0.0%   0.0%     0.0       0.0  0.0
+      2024-W03 to 2024-W04    0.0%   0.0%     0.0       0.0  0.0
+
+      Sources: 2024-W03 to 2024-W04
+      Source  Share before  Share after  Retention before  Retention after
+      web           100.0%       100.0%        0.0% of 29       0.0% of 30
+
+      """
+  })
+}
+
+test "the weekly warnings all come before the monthly ones" with scenarios {
+  with_no_customers(() => {
+    add_rows("s", 1, 30, "2024-01-31,web")
+    expect run_command("s a --through 2024-02-29 --age 9").stderr.lines() == [
+      "retention: warning: weeks with no activity and no listed outage: 3, the latest being 2024-W08",
+      "retention: warning: weekly groups with no activity after sign-up: 1, the latest being 2024-W05",
+      "retention: warning: months with no activity and no listed outage: 1, the latest being 2024-02",
+      "retention: warning: monthly groups with no activity after sign-up: 1, the latest being 2024-01",
+    ]
+  })
+}
+
 fn write_six_customers() {
   write_file(
     "s",

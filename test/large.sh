@@ -25,6 +25,12 @@ cmp once twice
 grep -q 'possible outage from 2020-11-09 to 2020-11-27 for everybody$' warnings
 grep -q 'possible outage from 2021-01-12 to 2021-01-14 for the source referral$' warnings
 
+# An export that's cut off loses all of February's customers.
+head -n $(($(wc -l < activity.csv) * 9 / 10)) activity.csv > cut.csv
+"$PROGRAM" signups.csv cut.csv --outages outages.csv --through 2021-03-10 --by month --verdict \
+  > verdicts 2> warnings
+grep -q 'monthly groups with no activity after sign-up: 1, the latest being 2021-02$' warnings
+
 # With --verdict, neither outage loses a month, and March's first week is compared already.
 "$PROGRAM" signups.csv activity.csv --outages outages.csv --through 2021-03-10 --verdict > verdicts
 grep -Eq '^2020-09 to 2020-10 +1-7 ' verdicts
