@@ -1379,6 +1379,12 @@ test "the warnings for patchy activity match the model" (seed: Int, unit: Unit) 
   })
 }
 
+test "the warnings for groups with hardly any activity match the model" (seed: Int, unit: Unit)
+    with scenarios {
+  world = World.deserted(seed).with_repeat_visits(seed)
+  with_tool(() => expect_verdicts_as_modeled(world, unit, age: 2))
+}
+
 test "a possible outage that's listed as printed is no longer reported" (seed: Int, pick: u8)
     with scenarios {
   world = World.patchy(seed)

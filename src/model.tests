@@ -107,6 +107,28 @@ pub fn World.lopsided(seed: Int) -> World {
   world
 }
 
+// Its two groups have about 30 customers and hardly any records. Its end and its outages are near
+// the start of the later group's next month, on day 37, and of its next week, on day 40.
+pub fn World.deserted(seed: Int) -> World {
+  var rng = random.new(seed)
+  last_day = 36 + rng.below(8)
+  var world = World { sign_ups: [], visits: [], gaps: [], days_cut: 100 - last_day }
+  for first_day in [0, 33] {
+    source_count = 1 + rng.below(2)
+    for _ in 0..29 + rng.below(4) {
+      name = Name.numbered(u8(world.sign_ups.size))
+      day = first_day + rng.below(2)
+      world.sign_ups.push(SignUp { name, day, source: Source.all[rng.below(source_count)] })
+      if rng.below(30) > 0 { continue }
+      days = [first_day, day, day + 1, last_day, last_day + 1]
+      world.visits.push(Visit { name, day: days[rng.below(days.size)] })
+    }
+  }
+
+  world.gaps = some_gaps(edit rng, 5).map(gap => Gap { ..gap, first: gap.first + 36 })
+  world
+}
+
 // Adds up to three records on the day of each visit. Some of them are duplicates.
 pub fn World.with_repeat_visits(self, seed: Int) -> World {
   var rng = random.new(seed), world = self
@@ -314,6 +336,14 @@ pub fn World.warnings(self, is_weekly: Bool) -> Text {
     )
   }
 
+  unseen = @groups(is_weekly, age: 1).filter(group => @is_unseen(group))
+  if unseen.last() is some(latest) {
+    kind = if is_weekly { "weekly" } else { "monthly" }
+    lines.push(
+      "{kind} groups with no activity after sign-up: {unseen.size}, the latest being {latest.label}"
+    )
+  }
+
   lines.map(line => "retention: warning: {line}\n").join("")
 }
 
@@ -325,6 +355,13 @@ fn World.is_silent(self, span: Span) -> Bool {
   })
 
   not has_visit and @people().any(who => who.day < span.days[0] and @sees(who, span))
+}
+
+fn World.is_unseen(self, group: Group) -> Bool {
+  counted = @visits.filter(visit => date(visit.day) <= @through())
+  group.members.size >= 30
+    and group.members.all(who => not counted.any(row => row.name == who.name and row.day > who.day))
+    and group.members.any(who => group.span.days.any(day => @was_tracked(day, who.source)))
 }
 
 // Tries every run of days, in the order in which they're to be printed.
