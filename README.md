@@ -130,6 +130,12 @@ The tables still count those days until you list them as an outage. The tool loo
 
 The ten longest are printed, and any others are counted. This misses gaps in thin data and tracking that's only partly down, and a silent weekend can set it off.
 
+An export that's cut off can lose a whole group's activity, so there's also a warning for the weekly tables, and one for the monthly:
+
+    retention: warning: monthly groups with no activity after sign-up: 1, the latest being 2021-02
+
+It counts a starting group of 30 or more if no member has a record after their sign-up day, up to `--through`, and some member was tracked on some day of the group's next period. This misses smaller groups, and a group that lost only some of its records: one record is enough to hold it back. A group in which nobody really came back sets it off.
+
 ## How sure it is
 The proofs run from the rows that were read to the numbers that go into the tables. They take your files at their word: a customer is *tracked* on any day up to `--through` on which no listed outage applies to them. **So activity that's missing for any other reason still looks like customers leaving,** and there may be no warning. Nor do the proofs rule out a crash or a slow run.
 
@@ -155,6 +161,7 @@ The proofs run from the rows that were read to the numbers that go into the tabl
 
 **Proved of the warnings:**
 - The warning that activity stops early is raised exactly when customers have records before the `--through` day and none on it.
+- A group counts as having no activity after sign-up exactly if the rule under "Your own data" says so, and that warning is raised exactly when some group does.
 - The possible outages that are found are exactly those that the rule under "Your own data" gives, and none of them is already listed.
 
 **Checked on every run:** Python's periods have no gap or overlap, and reach every sign-up and `--through`. It's proved that periods which pass have each of those days exactly once.
@@ -164,7 +171,7 @@ The proofs run from the rows that were read to the numbers that go into the tabl
 - That Python's periods are the real weeks and months.
 - Which groups "Behavior or mix" pairs, and that it skips none.
 - Which of Behavior and Mix takes the rounding, and the shares in the Sources table.
-- The warnings of unknown ids and of empty periods, and that `--min-visits` changes no warning. For possible outages, their order, that none comes twice, and the cut after ten.
+- The warnings of unknown ids and of empty periods, and that `--min-visits` changes no warning. The count and the latest group in the warning of groups with no activity. For possible outages, their order, that none comes twice, and the cut after ten.
 - All printing: which ages are shown, putting the numbers in their rows and columns, the wording of Days and of the warnings, and the `*` mark with its list of hidden sources.
 
 The tests compare every printed table and the warnings with a slow model (src/model.tests), on generated data. They take `--min-visits` from 1 to 4, and ages from 1 to 5, or to 4 with `--verdict`.

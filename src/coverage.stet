@@ -31,6 +31,17 @@ pub fn Coverage.observes(self, period: Period, source: Str) -> Bool {
     and not @outages.any(outage => outage.overlaps(period) and outage.affects(source))
 }
 
+// Whether they were tracked on any day of it.
+pub fn Coverage.observes_some_of(self, period: Period, source: Str) -> Bool {
+  claim result == any day in period.first..=period.last { @tracks(day, source) }
+
+  for day in period.first..=min(period.last, @through) {
+    if @observes(Period { label: "", first: day, last: day }, source) { return true }
+  }
+
+  false
+}
+
 // The same question for a single day, which is what the claims are worded in.
 pub spec fn Coverage.tracks(self, day: Int, source: Str) -> Bool {
   day <= @through and every outage in @outages {

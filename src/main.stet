@@ -74,6 +74,7 @@ fn run(options: Options) {
     }
 
     warn(warnings.silent_periods(study))
+    warn(warnings.silent_groups(study))
     if options.verdict {
       sections.push(report.verdict_tables(study, options.age))
     } else {

@@ -1,6 +1,7 @@
 // Signs that activity is missing from the files. We can't tell that from customers leaving, so the
 // tables take the files at their word, and the user is told.
 import time
+import ./cohorts { Cohort }
 import ./coverage { Coverage, Outage }
 import ./customers { Customer, Roster }
 import ./periods { Period }
@@ -8,6 +9,9 @@ import ./silences
 import ./study { Study }
 
 const max_outages_shown = 10
+
+// A smaller group may well have nobody who came back.
+const min_silent_group = 30
 
 pub fn unknown_customers(roster: Roster) -> LogLine? {
   if roster.unknown_ids.is_empty() { return none }
@@ -60,4 +64,34 @@ fn is_silent(study: Study, period: Period) -> Bool {
   earlier.any(customer => study.coverage.observes(period, customer.source))
     and not study.joined_by(period.last)
       .any(customer => customer.has_visits_between(period.first, period.last, min_visits: 1))
+}
+
+pub fn silent_groups(study: Study) -> LogLine? {
+  claim (result is not none) == study.cohorts.any(cohort => is_silent_group(study, cohort))
+
+  latest = study.label_of(try study.cohorts.last_where(cohort => is_silent_group(study, cohort)))
+  count = study.cohorts.count(cohort => is_silent_group(study, cohort))
+  "{study.unit}ly groups with no activity after sign-up: {count}, the latest being {latest}"
+}
+
+// Whether nobody in the group ever came back, though we could have seen them do so.
+fn is_silent_group(study: Study, cohort: Cohort) -> Bool {
+  claim result
+    == (cohort.members.size >= 30
+      and (every member in cohort.members {
+        not member.visits.any(visit => member.signed_up < visit.day <= study.coverage.through)
+      })
+      and study.timeline.periods.get(cohort.start + 1) is some(period)
+      and any member in cohort.members {
+        any day in period.first..=period.last { study.coverage.tracks(day, member.source) }
+      })
+
+  next = study.period_at(cohort, age: 1) else return false
+  through = study.coverage.through
+  cohort.members.size >= min_silent_group
+    and not cohort.members.any(
+      member => member.has_visits_between(member.signed_up + 1, through, min_visits: 1)
+    )
+    and Set.of(cohort.members.map(member => member.source))
+      .any(source => study.coverage.observes_some_of(next, source))
 }
