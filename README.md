@@ -141,7 +141,7 @@ The proofs run from the rows that were read to the numbers that go into the tabl
 
 **Proved of customers:**
 - A customer who signs up twice keeps the earlier day. A sign-up or a visit changes no other customer.
-- A duplicate record of activity changes nothing.
+- Neither a duplicate record of activity nor the order of the records changes anything.
 - A customer is active in a period exactly if they signed up in it, or made at least `--min-visits` different visits in it.
 - Each customer is in exactly one starting group, that of their sign-up, and counts at most once in a period.
 
@@ -176,4 +176,4 @@ The proofs run from the rows that were read to the numbers that go into the tabl
 
 The tests compare every printed table and the warnings with a slow model (src/model.tests), on generated data. They take `--min-visits` from 1 to 4, and ages from 1 to 5, or to 4 with `--verdict`.
 
-A million customers with three million records over eight months take about 4 seconds and 420 MB. The time grows with customers times weeks, and faster if an outage lasts for years: ten years with 3,000 sources, nine of them under an outage, take about a minute. With `--verdict`, each of those takes about 2 seconds. A `--min-visits` of about 30 or more is slow if customers have very many records that aren't oldest first. With 100, thirty customers with 105,000 records each take over three minutes newest first, and 2 seconds oldest first.
+A million customers with three million records over eight months take about 4 seconds and 420 MB. The time grows with customers times weeks, and faster if an outage lasts for years: ten years with 3,000 sources, nine of them under an outage, take about a minute. With `--verdict`, each of those takes about 2 seconds. Thirty customers with 105,000 records each take about a second, in any order and with any `--min-visits`. Every record is kept in memory, at about 50 bytes each.

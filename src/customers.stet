@@ -12,13 +12,35 @@ pub Visit is Ordered
 // How many visits make a customer active.
 pub type MinVisits = Int where it >= 1, "must be at least 1"
 
+// What the files say of one customer. `records` are as they were read, duplicates and all, since
+// keeping them in order would be slow unless the file had the oldest first.
+pub data Account { signed_up: Day, source: Text, records: List<Visit> = [] }
+
 pub type Customer {
   pub readonly signed_up: Day,
   pub readonly source: Text,
-  pub readonly visits: List<Visit> = [],
+  pub readonly visits: List<Visit>,
 }
   claim @visits.is_sorted()
   claim @visits.all_distinct(visit => visit)
+
+pub fn Customer.new(account: Account) -> Customer {
+  claim result.signed_up == account.signed_up and result.source == account.source
+  claim every visit: Visit { result.visits.has(visit) == account.records.has(visit) }
+
+  var visits = account.records.sorted()
+  visits.dedup()
+  Customer { signed_up: account.signed_up, source: account.source, visits }
+}
+
+// Duplicate records and the order of records change nothing.
+pub proof fn only_different_records_count(one: Account, other: Account) {
+  require one.signed_up == other.signed_up, one.source == other.source
+  require every visit: Visit { one.records.has(visit) == other.records.has(visit) }
+  claim Customer(one) == Customer(other)
+
+  same_members_sorted(Customer(one).visits, Customer(other).visits, (a, b) => a < b)
+}
 
 // Signing up is enough by itself.
 pub fn Customer.is_active_in(self, period: Period, min_visits: MinVisits) -> Bool {
@@ -47,64 +69,8 @@ pub spec fn Customer.has_record_on(self, day: Int) -> Bool {
   @visits.any(visit => visit.day == day)
 }
 
-// A day keeps no more than `min_visits`, since more would change nothing. Otherwise a customer who
-// is seen every minute would make each insertion slow.
-fn Customer.record(edit self, visit: Visit, min_visits: MinVisits) {
-  claim @has_recorded(visit, min_visits)
-  claim if (old self).has_recorded(visit, min_visits) {
-    identical(self, old self)
-  } else {
-    @only_adds(visit, old self)
-  }
-
-  if @has_visits_between(visit.day, visit.day, min_visits) { return }
-  at = @visits.partition_point(known => known < visit)
-  if @visits.get(at) != visit { @visits.insert(at, visit) }
-}
-
-// The visit is there, or its day has enough without it.
-pub spec fn Customer.has_recorded(self, visit: Visit, min_visits: MinVisits) -> Bool {
-  @visits.has(visit) or @visits.count(other => other.day == visit.day) >= min_visits
-}
-
-pub spec fn Customer.only_adds(self, visit: Visit, before: Customer) -> Bool {
-  @signed_up == before.signed_up and @source == before.source and every other: Visit {
-    @visits.has(other) == (other == visit or before.visits.has(other))
-  }
-}
-
-// On any choice of days, the visits that were kept are enough exactly when all of the records are.
-pub proof fn enough_are_kept(
-  customer: Customer,
-  records: [Visit],
-  min_visits: MinVisits,
-  is_chosen: fn(Day) -> Bool,
-) {
-  require customer.is_from(records, min_visits)
-  claim (customer.visits.count(visit => is_chosen(visit.day)) >= min_visits)
-    == (records.count(visit => is_chosen(visit.day)) >= min_visits)
-
-  kept = customer.visits.filter(visit => is_chosen(visit.day))
-  all = records.filter(visit => is_chosen(visit.day))
-  pigeonhole(kept, visit => visit, all)
-
-  // Either none was left out, or its day is enough by itself.
-  if all.first_where(visit => not kept.has(visit)) is some(left_out) {
-    prove customer.visits.count(visit => visit.day == left_out.day) <= kept.size
-  } else {
-    pigeonhole(all, visit => visit, kept)
-  }
-}
-
-// `records` are all of the customer's, without duplicates.
-pub spec fn Customer.is_from(self, records: [Visit], min_visits: MinVisits) -> Bool {
-  records.all_distinct(visit => visit)
-    and (every visit in records { @has_recorded(visit, min_visits) })
-    and every visit in @visits { records.has(visit) }
-}
-
 pub type Roster {
-  pub readonly by_id: Map<Text, Customer> = Map(),
+  pub readonly by_id: Map<Text, Account> = Map(),
   pub readonly unknown_ids: Set<Text> = Set(),  // These have activity but no sign-up.
 }
 
@@ -119,41 +85,31 @@ pub fn Roster.new() -> Roster {
 pub fn Roster.sign_up(edit self, id: Str, day: Day, source: Str) {
   claim @by_id.has(id) and @differs_only_in(id, old self)
   claim identical(@unknown_ids, old @unknown_ids)
-  claim if not (old @by_id).has(id) { @by_id[id] == Customer { signed_up: day, source } }
+  claim if not (old @by_id).has(id) { @by_id[id] == Account { signed_up: day, source } }
   claim if (old @by_id).get(id) is some(known) {
     @by_id[id]
       == if day < known.signed_up or (day == known.signed_up and source < known.source) {
-        Customer { signed_up: day, source, visits: known.visits }
+        Account { signed_up: day, source, records: known.records }
       } else {
         known
       }
   }
 
-  edit customer = @by_id.get_or_insert(id, Customer { signed_up: day, source })
-  if (day, source) < (customer.signed_up, customer.source[..]) {
-    customer.signed_up = day
-    customer.source = source
+  edit account = @by_id.get_or_insert(id, Account { signed_up: day, source })
+  if (day, source) < (account.signed_up, account.source[..]) {
+    account.signed_up = day
+    account.source = source
   }
 }
 
-// Call this only after all of the sign-ups, and with the `min_visits` that the tables will use.
-pub fn Roster.record_activity(edit self, id: Str, visit: Visit, min_visits: MinVisits) {
-  // A duplicate changes nothing, however many other records came between. Nor does a visit on a
-  // day that has enough.
-  claim if (old self).has_recorded(id, visit, min_visits) { identical(self, old self) }
-  claim @has_recorded(id, visit, min_visits)
-  claim every other_id: Text {
-    every other_visit: Visit {
-      if (old self).has_recorded(other_id, other_visit, min_visits) {
-        @has_recorded(other_id, other_visit, min_visits)
-      }
-    }
-  }
-
-  // Any other record adds that one visit to that one customer, or else notes an unknown id.
+// Call this only after all of the sign-ups.
+pub fn Roster.record_activity(edit self, id: Str, visit: Visit) {
+  // It adds that one record to that one customer, or else notes an unknown id.
   claim @by_id.has(id) == (old @by_id).has(id) and @differs_only_in(id, old self)
-  claim if (old @by_id).get(id) is some(known) and not known.has_recorded(visit, min_visits) {
-    @by_id[id].only_adds(visit, known)
+  claim if (old @by_id).get(id) is some(known) {
+    @by_id[id].signed_up == known.signed_up
+      and @by_id[id].source == known.source
+      and @by_id[id].records == known.records + [visit]
   }
 
   claim every other: Text {
@@ -161,8 +117,8 @@ pub fn Roster.record_activity(edit self, id: Str, visit: Visit, min_visits: MinV
       == ((old @unknown_ids).has(other) or (other == id and not @by_id.has(id)))
   }
 
-  if edit @by_id.get(id) is some(customer) {
-    customer.record(visit, min_visits)
+  if edit @by_id.get(id) is some(account) {
+    account.records.push(visit)
   } else {
     @unknown_ids.add(id)
   }
@@ -170,34 +126,19 @@ pub fn Roster.record_activity(edit self, id: Str, visit: Visit, min_visits: MinV
 
 pub fn Roster.in_sign_up_order(take self) -> List<Customer> {
   // Nobody is lost or doubled.
-  claim is_permutation(result, @by_id.values())
+  claim is_permutation(result, @by_id.values().map(account => Customer(account)))
   claim are_in_sign_up_order(result)
 
-  var customers = (take @by_id).values()
-  customers.sort_by_int(customer => customer.signed_up)
+  var accounts = (take @by_id).values()
+  accounts.sort_by_int(account => account.signed_up)
 
-  // This puts their visits in the same order in memory, which speeds up each pass over them.
-  customers.map(customer => copy customer)
+  // Their visits are copied into the same order in memory, which speeds up each pass over them.
+  accounts.map(account => Customer(account))
 }
 
 pub spec fn are_in_sign_up_order(customers: [Customer]) -> Bool {
   every later in 0..customers.size {
     every earlier in 0..later { customers[earlier].signed_up <= customers[later].signed_up }
-  }
-}
-
-// They're the same people, whichever of their visits were kept.
-pub spec fn have_same_sign_ups(these: [Customer], those: [Customer]) -> Bool {
-  these.size == those.size and every at, customer in these {
-    customer.signed_up == those[at].signed_up and customer.source == those[at].source
-  }
-}
-
-pub spec fn Roster.has_recorded(self, id: Str, visit: Visit, min_visits: MinVisits) -> Bool {
-  if @by_id.get(id) is some(customer) {
-    customer.has_recorded(visit, min_visits)
-  } else {
-    @unknown_ids.has(id)
   }
 }
 

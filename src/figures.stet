@@ -1,6 +1,5 @@
 // Decides where the retention and movement tables show a figure, and what stands in its place.
 import ./cohorts { Cohort, Retention, is_known_absent }
-import ./customers { Visit, enough_are_kept }
 import ./movement { Move, Movement, all_are_observed, move_of }
 import ./study { Age, Study }
 
@@ -99,36 +98,9 @@ fn kept(movement: Movement) -> Figure {
 pub proof fn stricter_is_never_higher(loose: Study, strict: Study, group: Int, age: Age) {
   require loose.is_laid_out_as(strict), loose.min_visits <= strict.min_visits
   require 0 <= group < loose.cohorts.size
-  require every at, member in loose.cohorts[group].members {
-    any records: List<Visit> {
-      member.is_from(records, loose.min_visits)
-        and strict.cohorts[group].members[at].is_from(records, strict.min_visits)
-    }
-  }
-
   claim if retention_at(loose, loose.cohorts[group], age) is some(:rate(before))
       and retention_at(strict, strict.cohorts[group], age) is some(:rate(after)) {
     after.observed == before.observed and after.active <= before.active
-  }
-
-  period = loose.timeline.periods.get(loose.cohorts[group].start + age) else return
-  these = loose.cohorts[group].members
-  those = strict.cohorts[group].members
-  prove every at in 0..these.size {
-    if is_known_absent(these[at], period, loose.coverage, loose.min_visits) {
-      is_known_absent(those[at], period, strict.coverage, strict.min_visits)
-    }
-  } by {
-    prove every records: List<Visit> {
-      if these[at].is_from(records, loose.min_visits)
-          and those[at].is_from(records, strict.min_visits)
-          and is_known_absent(these[at], period, loose.coverage, loose.min_visits) {
-        is_known_absent(those[at], period, strict.coverage, strict.min_visits)
-      }
-    } by {
-      enough_are_kept(these[at], records, loose.min_visits, day => period.has(day))
-      enough_are_kept(those[at], records, strict.min_visits, day => period.has(day))
-    }
   }
 }
 

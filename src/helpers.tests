@@ -2,7 +2,7 @@
 import time
 import ./cohorts { Retention }
 import ./coverage { Outage }
-import ./customers { Customer, Roster, Visit }
+import ./customers { Account, Customer, Visit }
 import ./mix { SourceChange }
 import ./periods { Day, Period }
 
@@ -20,14 +20,13 @@ pub fn outage(first: Str, last: Str, source: Text? = none) -> Outage {
   Outage { first: day(first), last: day(last), source }
 }
 
-pub fn customer(source: Str, signed_up: Str, active: [Str] = []) -> Customer {
-  var roster = Roster()
-  roster.sign_up("id", day(signed_up), source)
-  for date in active {
-    roster.record_activity("id", Visit { day: day(date) }, min_visits: 1)
-  }
+pub fn account(source: Str, signed_up: Str, active: [Str] = []) -> Account {
+  records = active.map(date => Visit { day: day(date) })
+  Account { signed_up: day(signed_up), source, records }
+}
 
-  roster.by_id["id"]
+pub fn customer(source: Str, signed_up: Str, active: [Str] = []) -> Customer {
+  Customer(account(source, signed_up, active))
 }
 
 // Each side is the number who were active, and the number who were observed.

@@ -4,7 +4,7 @@ import io
 import time
 import unicode
 import ./coverage { Outage }
-import ./customers { MinVisits, Roster, Visit }
+import ./customers { Roster, Visit }
 import ./periods { Day }
 
 const seconds_per_day = 86_400
@@ -39,15 +39,15 @@ pub fn read_sign_ups(path: Path) -> Roster {
   roster
 }
 
-pub fn read_activity(path: Path, edit roster: Roster, min_visits: MinVisits) {
+pub fn read_activity(path: Path, edit roster: Roster) {
   each_row(path, ["customer", "date"], optional: [], row => {
-    roster.record_activity(customer_id(row), visit_in(row, "date"), min_visits)
+    roster.record_activity(customer_id(row), visit_in(row, "date"))
   })
 }
 
 // An outage of an unknown source is refused. If it were a misspelling, it would hide nobody.
 pub fn read_outages(path: Path, roster: Roster) -> List<Outage> {
-  sources = Set.of(roster.by_id.map((_, customer) => customer.source))
+  sources = Set.of(roster.by_id.map((_, account) => account.source))
   var outages = List<Outage>()
   each_row(path, ["start", "end"], optional: ["source"], row => {
     first = day_in(row, "start")

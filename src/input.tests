@@ -1,5 +1,5 @@
 import system { FakeDisk }
-import ./helpers { customer, day }
+import ./helpers { account, day }
 
 with Fs, Disk, FileInfo, FileControl = FakeDisk.new()
 
@@ -42,11 +42,11 @@ test "columns are found by name, and cells are trimmed" {
   var roster = read_sign_ups(
     file("\u{feff}source,plan,date,customer\r\n\"a, b\",x,2024-01-05, ann\r\n\r\n,x,2024-01-06,bob")
   )
-  read_activity(file("date,customer\n2024-02-01T10:00:00Z,ann\n"), edit roster, min_visits: 1)
+  read_activity(file("date,customer\n2024-02-01T10:00:00Z,ann\n"), edit roster)
   ann = roster.by_id["ann"]
   expect ann.source == "a, b" and ann.signed_up == day("2024-01-05")
-  expect ann.visits == [Visit { day: day("2024-02-01"), time: 10h.micros() * 1000 }]
-  expect roster.by_id["bob"] == customer("(none)", "2024-01-06")
+  expect ann.records == [Visit { day: day("2024-02-01"), time: 10h.micros() * 1000 }]
+  expect roster.by_id["bob"] == account("(none)", "2024-01-06")
 }
 
 test "other columns are ignored, even if two have the same name" {
@@ -81,8 +81,8 @@ test "a space of any kind around a cell makes no new customer or source" {
   var roster = read_sign_ups(
     file("customer,date,source\nann,2024-01-05,ads{space}\n{space}ann,2024-02-05,search\n")
   )
-  read_activity(file("customer,date\nann{space},2024-03-01\n"), edit roster, min_visits: 1)
-  expect roster.by_id.values() == [customer("ads", "2024-01-05", ["2024-03-01"])]
+  read_activity(file("customer,date\nann{space},2024-03-01\n"), edit roster)
+  expect roster.by_id.values() == [account("ads", "2024-01-05", ["2024-03-01"])]
   expect read_outages(file("start,end,source\n2024-02-01,2024-02-01,{space}ads"), roster)
     == [Outage { first: day("2024-02-01"), last: day("2024-02-01"), source: "ads" }]
 }
@@ -91,8 +91,8 @@ test "a source is sorted in lower case, and an id keeps its case" {
   roster = read_sign_ups(
     file("customer,date,source\nann,2024-01-05,Search\nann,2024-01-05,ads\nAnn,2024-01-06,Straße")
   )
-  expect roster.by_id["ann"] == customer("ads", "2024-01-05")
-  expect roster.by_id["Ann"] == customer("straße", "2024-01-06")
+  expect roster.by_id["ann"] == account("ads", "2024-01-05")
+  expect roster.by_id["Ann"] == account("straße", "2024-01-06")
 }
 
 fn with_third_line(row: Str) -> Roster {
@@ -122,7 +122,6 @@ test "an empty or wrong export isn't taken to mean that nobody was active" {
   expect read_activity(
     file(each("", "user,date\n", "user,date\nann,2024-01-05\n")),
     edit roster,
-    min_visits: 1,
   ) fails BadInput { line: 1, problem: :missing_column("customer") }
 }
 
@@ -206,6 +205,6 @@ test "two records are one visit just if they're the same moment or the same plai
 
   var roster = just_ann()
   rows = [0, 1].map(at => "ann,{moment_cell(picks[at], zones[at])}\n")
-  read_activity(file("customer,date\n{rows.join("")}"), edit roster, min_visits: 2)
-  expect roster.by_id["ann"].visits.size == if is_duplicate { 1 } else { 2 }
+  read_activity(file("customer,date\n{rows.join("")}"), edit roster)
+  expect roster.in_sign_up_order()[0].visits.size == if is_duplicate { 1 } else { 2 }
 }

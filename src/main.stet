@@ -55,7 +55,7 @@ fn run(options: Options) {
     coverage.outages = reading(file, path => input.read_outages(path, roster))
   }
 
-  reading(options.activity, path => input.read_activity(path, edit roster, options.min_visits))
+  reading(options.activity, path => input.read_activity(path, edit roster))
 
   warn(warnings.unknown_customers(roster))
   customers = roster.in_sign_up_order()

@@ -1,7 +1,7 @@
 // The customers, laid out by week or by month. Every table is drawn from one of these.
 import ./cohorts { Cohort, are_groups_of }
 import ./coverage { Coverage }
-import ./customers { Customer, MinVisits, are_in_sign_up_order, have_same_sign_ups }
+import ./customers { Customer, MinVisits, are_in_sign_up_order }
 import ./periods { Period, Unit }
 import ./timeline { Timeline }
 
@@ -72,15 +72,11 @@ pub fn Study.joined_by(self, day: Int) -> [Customer] {
   @customers[..@customers.partition_point(customer => customer.signed_up <= day)]
 }
 
-// The two differ at most in their visits, and in how many it takes to be active.
+// The two differ at most in how many visits it takes to be active.
 pub spec fn Study.is_laid_out_as(self, other: Study) -> Bool {
   @unit == other.unit
     and @coverage == other.coverage
     and @timeline == other.timeline
-    and have_same_sign_ups(@customers, other.customers)
-    and @cohorts.size == other.cohorts.size
-    and every at, cohort in @cohorts {
-      cohort.start == other.cohorts[at].start
-        and have_same_sign_ups(cohort.members, other.cohorts[at].members)
-    }
+    and @customers == other.customers
+    and @cohorts == other.cohorts
 }
