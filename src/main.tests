@@ -774,6 +774,89 @@ test "the weekly warnings all come before the monthly ones" with scenarios {
   })
 }
 
+test "a last day that's over in Tokyo but not in UTC is pointed out" with scenarios {
+  with_no_customers(() => {
+    add_rows("s", 1, 30, "2024-01-01,ads")
+    add_rows("s", 31, 60, "2024-01-08,ads")
+    for date in ["2024-01-08", "2024-01-09"] {
+      add_rows("a", 1, 20, "{date}T08:00:00+09:00")
+      add_rows("a", 21, 30, "{date}T12:00:00+09:00")
+    }
+
+    add_rows("a", 31, 50, "2024-01-15T08:00:00+09:00")
+    add_rows("a", 51, 60, "2024-01-15T12:00:00+09:00")
+
+    outcome = run_command("s a --through 2024-01-15 --by week --verdict")
+    expect outcome.exit_code == 0
+    expect outcome.stderr.lines() == [
+      "retention: warning: activity on 2024-01-15 stops at 03:00 UTC, so check --through",
+      "retention: warning: possible outage from 2024-01-02 to 2024-01-06 for everybody",
+      "retention: warning: possible outage from 2024-01-10 to 2024-01-13 for everybody",
+    ]
+    expect outcome.stdout == """
+      Verdict: the share active on the same days of week +1
+      Groups                Days  Before  After  Change  Behavior  Mix  Margin  Verdict
+      2024-W01 to 2024-W02   Mon  100.0%  33.3%   -66.7     -66.7  0.0    24.3    worse
+      The verdict is on Behavior alone. By chance, about one row in 20 goes beyond its Margin.
+
+      Sources: 2024-W01 to 2024-W02
+      Source  Share before  Share after  Active before  Active after
+      ads           100.0%       100.0%   100.0% of 30   33.3% of 30
+
+      """
+  })
+}
+
+test "the last day's end is compared exactly, and printed without its seconds" with scenarios {
+  with_no_customers(() => {
+    add_rows("s", 1, 20, "2024-01-01,web")
+    for time_of_day in ["06:00:00", "07:00:00", "09:30:59.6"] {
+      add_rows("a", 1, 20, "2024-01-14T{time_of_day}Z")
+    }
+
+    add_rows("a", 1, 1, "2024-01-22T10:00:00Z")
+    add_rows("a", 1, 1, "2024-01-21")
+    add_rows("a", 1, 1, "2024-01-21T08:00:00Z")
+    add_rows("a", 1, 1, "2024-01-21T04:30:59.5-05:00")
+    add_rows("a", 99, 99, "2024-01-21T23:00:00Z")
+
+    command = "s a --through 2024-01-21 --by week"
+    outcome = run_command("{command} --min-visits 2")
+    expect outcome.exit_code == 0
+    expect outcome.stderr.lines()[1]
+      == "retention: warning: activity on 2024-01-21 stops at 09:30 UTC, so check --through"
+    expect outcome.stdout == """
+      Active means at least 2 visits.
+
+      Retention: the share of each starting group that's active, by weeks since sign-up
+      Group     Customers      +1    +2
+      2024-W01         20  100.0%  5.0%
+      open: the week isn't over. outage: tracking was down for some or all of the group.
+
+      Movement: what earlier customers did, compared with the week before
+      Period    New  Stayed  Lapsed  Returned  Still away  Unobserved    Kept
+      2024-W02    0      20       0         0           0           0  100.0%
+      2024-W03    0       1      19         0           0           0    5.0%
+      Kept: stayed, out of stayed and lapsed. Unobserved: either week is open or had an outage.
+
+      Behavior or mix: changes in retention at week +1, in percentage points
+      No two groups can be compared at that age.
+
+      """
+    expect run_command(command).stderr == outcome.stderr
+
+    add_rows("a", 2, 2, "2024-01-21T09:30:59.6Z")
+    expect not run_command(command).stderr.contains("stops at")
+  })
+}
+
+test "--help says that --through is a UTC day" with scenarios {
+  with_tool(() => {
+    help = run_command("--help").stdout
+    expect help.lines().any(line => line.contains("--through") and line.contains("UTC day"))
+  })
+}
+
 fn write_six_customers() {
   write_file(
     "s",
