@@ -1468,6 +1468,15 @@ test "the warnings for groups with hardly any activity match the model" (seed: I
   with_tool(() => expect_verdicts_as_modeled(world, unit, age: 2))
 }
 
+test "the warnings for a last day that's cut short match the model" (seed: Int) with scenarios {
+  world = World.cut_short(seed)
+  with_tool(() => {
+    outcome = run_on(world, world.visits, "--by week")
+    expect outcome.stderr == world.warnings(is_weekly: true)
+    expect run_on(world, world.visits.reversed() + world.visits, "--by week") == outcome
+  })
+}
+
 test "a possible outage that's listed as printed is no longer reported" (seed: Int, pick: u8)
     with scenarios {
   world = World.patchy(seed)

@@ -129,6 +129,34 @@ pub fn World.deserted(seed: Int) -> World {
   world
 }
 
+// It ends on day 20 with a few records, and about 20 customers came late on day 13. Some records
+// are plain dates, a stranger's, from before a sign-up, or a day off.
+pub fn World.cut_short(seed: Int) -> World {
+  var rng = random.new(seed)
+  var world = World { sign_ups: [], visits: [], gaps: [], days_cut: 80 }
+  for number in 0..20 + rng.below(5) {
+    name = Name.numbered(u8(number))
+    day = if rng.below(8) == 0 { [13, 14, 20, 21][rng.below(4)] } else { 0 }
+    world.sign_ups.push(SignUp { name, day, source: :ads })
+    world.visits.push(Visit { name, day: 13, hour: if rng.below(20) == 0 { 1 } else { 2 } })
+    for _ in 0..rng.below(3) {
+      world.visits.push(Visit { name, day: 12 + rng.below(3), hour: Hour.of(rng.below(5)) })
+    }
+  }
+
+  names = world.sign_ups.filter(who => who.day > 0).map(who => who.name) + [:numbered(0), :ann]
+  for _ in 0..1 + rng.below(5) {
+    day = [19, 20, 20, 20, 21][rng.below(5)]
+    hour = Hour.of(rng.below(4) - 1)
+    world.visits.push(Visit { name: names[rng.below(names.size)], day, hour })
+  }
+
+  rng.shuffle(edit world.visits)
+  world.gaps = some_gaps(edit rng, 20).map(gap => Gap { ..gap, source: none })
+  world.min_visits = 1 + rng.below(4)
+  world
+}
+
 // Adds up to three records on the day of each visit. Some of them are duplicates.
 pub fn World.with_repeat_visits(self, seed: Int) -> World {
   var rng = random.new(seed), world = self
@@ -322,6 +350,10 @@ pub fn World.warnings(self, is_weekly: Bool) -> Text {
     lines.push("the last activity that counts is on {last}, so check --through")
   }
 
+  if @unfinished_hour() is some(hour) {
+    lines.push("activity on {@through()} stops at 0{hour}:00 UTC, so check --through")
+  }
+
   possible = @possible_outages()
   lines.extend(possible.first_items(10))
   if possible.size > 10 {
@@ -345,6 +377,17 @@ pub fn World.warnings(self, is_weekly: Bool) -> Text {
   }
 
   lines.map(line => "retention: warning: {line}\n").join("")
+}
+
+// Returns the last day's latest hour, if 20 customers came later than that a week before.
+fn World.unfinished_hour(self) -> Hour? {
+  visits = @visits_since_sign_up()
+  last_day = visits.filter(visit => date(visit.day) == @through())
+  latest = try last_day.filter_map(visit => visit.hour).max()
+  later = visits.filter(
+    visit => date(visit.day + 7) == @through() and visit.hour is some(hour) and hour > latest
+  )
+  if Set.of(later.map(visit => visit.name)).size >= 20 { latest } else { none }
 }
 
 fn World.is_silent(self, span: Span) -> Bool {
