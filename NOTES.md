@@ -29,7 +29,7 @@
 - Each record is a visit, unless it's a duplicate: it has the same customer as another, and the same plain date or the same moment, to the nanosecond, in any zone. A plain date and a timestamp are two visits, even at midnight.
 - If `--min-visits` is above 1, the output begins with `Active means at least N visits.` and a blank line, once for the whole run.
 - The warning that activity stops early comes when there's activity before the `--through` day and none on it, whatever comes after. So a quiet last day sets it off too.
-- Possible outages are printed once, whatever `--by` says, after the warning that activity stops early and before those of empty weeks and months. The longest comes first, then the earliest, then everybody's, then the sources' by name.
+- Possible outages are printed once, whatever `--by` says, after the warning that activity stops early or that the last day is unfinished, and before those of empty weeks and months. The longest comes first, then the earliest, then everybody's, then the sources' by name.
 - The warning of groups with no activity after sign-up comes just after that of empty weeks or months, for each kind that's shown. A group's next period is always +1, whatever `--age` says, and a record counts even if it's from an outage.
 - A sign-up after `--through` still joins its starting group, and is counted as new if its period has begun.
 - Sign-ups are taken to be complete even during an outage.

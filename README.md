@@ -111,7 +111,7 @@ Each file is CSV in UTF-8 with a header, and other columns are ignored. A date i
 |-|-|
 | `SIGNUPS` | Has the columns `customer`, `date` and `source`. Signing up counts as activity. |
 | `ACTIVITY` | Has the columns `customer` and `date`, in any order of rows. |
-| `--through DATE` | Required. The last day whose activity is complete. |
+| `--through DATE` | Required. The last day whose activity is complete. It's a UTC day, so an export that ends at midnight in Tokyo is complete only through the day before. |
 | `--outages FILE` | Has the columns `start` and `end`, both included, and may have `source`. A blank source means everybody. If your activity starts later than your sign-ups, list that time here. |
 | `--by week`, `--by month` | Prints just those tables, and not both. Weeks are ISO weeks. |
 | `--periods N` | Follows each group for N periods. The default is 12. |
@@ -135,6 +135,14 @@ An export that's cut off can lose a whole group's activity, so there's also a wa
     retention: warning: monthly groups with no activity after sign-up: 1, the latest being 2021-02
 
 It counts a starting group of 30 or more if no member has a record after their sign-up day, up to `--through`, and some member was tracked on some day of the group's next period. This misses smaller groups, and a group that lost only some of its records: one record is enough to hold it back. A group in which nobody really came back sets it off.
+
+The last day may be unfinished in UTC, though it's over where you are:
+
+    retention: warning: activity on 2024-01-15 stops at 03:00 UTC, so check --through
+
+The tool takes the latest timestamp on the `--through` day, and warns if 20 or more customers have a timestamp at a later time of day one week earlier. Days and times are in UTC. They're compared to the nanosecond, and printed with the seconds cut off. Plain dates, unknown ids and records from before the sign-up day are ignored, and outages and later records make no difference. This misses a last day with no timestamp, a week before that was quiet or untracked, and a day that's only partly cut off: one late record is enough to hold it back. A quiet evening can set it off.
+
+No warning changes a table or the exit code.
 
 ## How sure it is
 The proofs run from the rows that were read to the numbers that go into the tables. They take your files at their word: a customer is *tracked* on any day up to `--through` on which no listed outage applies to them. **So activity that's missing for any other reason still looks like customers leaving,** and there may be no warning. Nor do the proofs rule out a crash or a slow run.
@@ -161,6 +169,7 @@ The proofs run from the rows that were read to the numbers that go into the tabl
 
 **Proved of the warnings:**
 - The warning that activity stops early is raised exactly when customers have records before the `--through` day and none on it.
+- The warning of an unfinished last day is raised exactly when the rule under "Your own data" says so.
 - A group counts as having no activity after sign-up exactly if the rule under "Your own data" says so, and that warning is raised exactly when some group does.
 - The possible outages that are found are exactly those that the rule under "Your own data" gives, and none of them is already listed.
 
@@ -171,7 +180,7 @@ The proofs run from the rows that were read to the numbers that go into the tabl
 - That Python's periods are the real weeks and months.
 - Which groups "Behavior or mix" pairs, and that it skips none.
 - Which of Behavior and Mix takes the rounding, and the shares in the Sources table.
-- The warnings of unknown ids and of empty periods, and that `--min-visits` changes no warning. The count and the latest group in the warning of groups with no activity. For possible outages, their order, that none comes twice, and the cut after ten.
+- The warnings of unknown ids and of empty periods, and that `--min-visits` changes no warning. The time that's printed for an unfinished last day, and the count and the latest of the groups with no activity. For possible outages, their order, that none comes twice, and the cut after ten.
 - All printing: which ages are shown, putting the numbers in their rows and columns, the wording of Days and of the warnings, and the `*` mark with its list of hidden sources.
 
 The tests compare every printed table and the warnings with a slow model (src/model.tests), on generated data. They take `--min-visits` from 1 to 4, and ages from 1 to 5, or to 4 with `--verdict`.

@@ -69,6 +69,24 @@ pub spec fn Customer.has_record_on(self, day: Int) -> Bool {
   @visits.any(visit => visit.day == day)
 }
 
+// Returns the time of their latest timestamp on this day, unless it's before their sign-up day.
+pub fn Customer.last_time_on(self, day: Int) -> Int? {
+  claim if result is some(time) { @was_seen_at(day, time) }
+  claim every time: Int {
+    if @was_seen_at(day, time) { result is some(latest) and time <= latest }
+  }
+
+  if day < @signed_up { return none }
+  visit = try @visits.last_where(visit => visit.day == day and visit.time != no_time)
+  visit.time
+}
+
+pub spec fn Customer.was_seen_at(self, day: Int, time: Int) -> Bool {
+  @signed_up <= day
+    and time != no_time
+    and @visits.any(visit => visit.day == day and visit.time == time)
+}
+
 pub type Roster {
   pub readonly by_id: Map<Text, Account> = Map(),
   pub readonly unknown_ids: Set<Text> = Set(),  // These have activity but no sign-up.

@@ -16,7 +16,7 @@ import ./warnings
 data Options {
   sign_ups: cli.File,  // a CSV file with the columns customer, date and source
   activity: cli.File,  // a CSV file with the columns customer and date
-  through: time.Date,  // the last day whose activity is complete
+  through: time.Date,  // the last UTC day whose activity is complete
   outages: cli.File?,  // a CSV file with the columns start, end and, optionally, source
   unit: Unit?,  // print only the weekly or the monthly tables
   periods: Age = 12,  // follow each group for N periods
@@ -60,6 +60,7 @@ fn run(options: Options) {
   warn(warnings.unknown_customers(roster))
   customers = roster.in_sign_up_order()
   warn(warnings.early_end(customers, coverage))
+  warn(warnings.unfinished_day(customers, coverage.through))
   for warning in warnings.possible_outages(customers, coverage) { warn(warning) }
 
   var sections = List<Text>()

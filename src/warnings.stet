@@ -4,11 +4,16 @@ import time
 import ./cohorts { Cohort }
 import ./coverage { Coverage, Outage }
 import ./customers { Customer, Roster }
-import ./periods { Period }
+import ./periods { Day, Period }
 import ./silences
 import ./study { Study }
 
 const max_outages_shown = 10
+
+// The last day looks unfinished if this many customers came later in the day a week before.
+const min_latecomers = 20
+
+const nanos_per_minute = 60_000_000_000
 
 // A smaller group may well have nobody who came back.
 const min_silent_group = 30
@@ -32,6 +37,34 @@ pub fn early_end(customers: [Customer], coverage: Coverage) -> LogLine? {
     .max()
   if last == through { return none }
   "the last activity that counts is on {time.Date.from_day_number(last)}, so check --through"
+}
+
+pub fn unfinished_day(customers: [Customer], through: Day) -> LogLine? {
+  claim (result is not none) == (early_stop(customers, through) is not none)
+
+  minutes = (try early_stop(customers, through)) / nanos_per_minute
+  date = time.Date.from_day_number(through)
+  "activity on {date} stops at {(minutes / 60).zero_pad(2)}:{(minutes % 60).zero_pad(2)} UTC, so check --through"
+}
+
+// Returns the time of the last day's latest timestamp, if that's suspiciously early.
+fn early_stop(customers: [Customer], through: Day) -> Int? {
+  claim every stop: Int { (result == stop) == stops_early_at(stop, customers, through) }
+
+  stop = try customers.filter_map(customer => customer.last_time_on(through)).max()
+  latecomers =
+    customers.count(customer => customer.last_time_on(through - 7) is some(last) and last > stop)
+  if latecomers >= min_latecomers { stop } else { none }
+}
+
+spec fn stops_early_at(stop: Int, customers: [Customer], through: Day) -> Bool {
+  customers.any(customer => customer.was_seen_at(through, stop))
+    and not customers.any(customer => was_seen_after(customer, through, stop))
+    and customers.count(customer => was_seen_after(customer, through - 7, stop)) >= 20
+}
+
+spec fn was_seen_after(customer: Customer, day: Int, stop: Int) -> Bool {
+  any visit in customer.visits { visit.time > stop and customer.was_seen_at(day, visit.time) }
 }
 
 pub fn possible_outages(customers: [Customer], coverage: Coverage) -> List<LogLine> {
