@@ -1508,6 +1508,19 @@ test "duplicates and the order of rows change no warning" (seed: Int) with scena
   })
 }
 
+test "splitting each outage into a row for each day changes nothing" (seed: Int) with scenarios {
+  world = if each(true, false) { World.patchy(seed) } else { World.deserted(seed) }
+  if world.has_outage_of_unknown_source() { return }
+
+  with_tool(() => {
+    for flag in ["", " --verdict"] {
+      whole = run_on(world, world.visits, flag)
+      write_file("o", world.daily_outages_csv())
+      expect run_command("s a --outages o --through {world.through()}{flag}") == whole
+    }
+  })
+}
+
 test "neither duplicates nor activity that tracking missed change the report" (
   world: World,
   unit: Unit,

@@ -206,6 +206,15 @@ pub fn World.outages_csv(self) -> Text {
   "start,end,source\n" + rows.join("")
 }
 
+pub fn World.daily_outages_csv(self) -> Text {
+  rows = @gaps.flat_map(gap => {
+    days = List.filled_by(gap.extra_days + 1, at => date(gap.first + at))
+    days.map(day => "{day},{day},{gap.source?.name else ""}\n")
+  })
+
+  "start,end,source\n" + rows.join("")
+}
+
 fn World.first_sign_up(self, name: Name) -> SignUp? {
   @sign_ups.filter(row => row.name == name).min_by(row => (row.day, Int(row.source)))
 }
