@@ -18,6 +18,7 @@
 12. A different mix of sources alone is never called `worse` or `better`.
 13. Raising `--min-visits` never raises a figure in the retention table.
 14. `--min-visits` never changes which cells and rows say `open` or `outage`.
+15. Splitting an outage into a row for each day changes nothing that's printed.
 
 ## Other rules
 - Days are UTC days. For another zone, give plain dates in that zone.

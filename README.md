@@ -154,6 +154,7 @@ The proofs run from the rows that were read to the numbers that go into the tabl
 - Each customer is in exactly one starting group, that of their sign-up, and counts at most once in a period.
 
 **Proved of the tables:**
+- Who was tracked in a period follows from just which days the outages cover, and for whom, however they're split into rows.
 - A retention cell under +N is about the Nth period after the group's own. It has a figure exactly when every member was tracked on every day of it, and is `open` exactly when the period has begun and isn't over. Only those who made too few visits in it lower the figure.
 - A movement row counts each earlier customer once. If they were tracked throughout both periods, they stayed, lapsed, returned or are still away, according to when they were active. Otherwise they're unobserved. `Kept` is `open` until the period is over, and then `outage` exactly if somebody was unobserved.
 - With the same groups and records, raising `--min-visits` never raises a figure in the retention table. Nor does it change which cells and rows say `open` or `outage`, in any table.
@@ -181,8 +182,10 @@ The proofs run from the rows that were read to the numbers that go into the tabl
 - Which groups "Behavior or mix" pairs, and that it skips none.
 - Which of Behavior and Mix takes the rounding, and the shares in the Sources table.
 - The warnings of unknown ids and of empty periods, and that `--min-visits` changes no warning. The time that's printed for an unfinished last day, and the count and the latest of the groups with no activity. For possible outages, their order, that none comes twice, and the cut after ten.
+- That splitting an outage into a row for each day changes nothing that's printed.
+- That neither the order of the activity nor a long list of outages makes a run slow.
 - All printing: which ages are shown, putting the numbers in their rows and columns, the wording of Days and of the warnings, and the `*` mark with its list of hidden sources.
 
 The tests compare every printed table and the warnings with a slow model (src/model.tests), on generated data. They take `--min-visits` from 1 to 4, and ages from 1 to 5, or to 4 with `--verdict`.
 
-A million customers with three million records over eight months take about 4 seconds and 420 MB. The time grows with customers times weeks, and faster if an outage lasts for years: ten years with 3,000 sources, nine of them under an outage, take about a minute. With `--verdict`, each of those takes about 2 seconds. Thirty customers with 105,000 records each take about a second, in any order and with any `--min-visits`. Every record is kept in memory, at about 50 bytes each.
+A million customers with three million records over eight months take about 3 seconds and 420 MB. The time grows with customers times weeks: five years with 999 sources take about 6 seconds, or 3 with `--verdict`. A long list of outages adds little, even with a row for each day or each source. Thirty customers with 105,000 records each take about a second, in any order and with any `--min-visits`. Every record is kept in memory, at about 50 bytes each.

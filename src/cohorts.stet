@@ -65,13 +65,13 @@ pub fn retention(
   claim result.observed - result.active
     == members.count(member => is_known_absent(member, period, coverage, min_visits))
 
-  nearby = coverage.during([period])
+  tracking = coverage.during(period)
   var active = 0, observed = 0
   for at, member in members {
     invariant observed - active
       == members[..at].count(other => is_known_absent(other, period, coverage, min_visits))
 
-    if not nearby.observes(period, member.source) { continue }
+    if not tracking.observes(member.source) { continue }
     observed += 1
     if member.is_active_in(period, min_visits) { active += 1 }
   }

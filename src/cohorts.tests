@@ -21,16 +21,14 @@ fn in_february(coverage: Coverage) -> Retention {
 }
 
 test "a customer who is active twice counts once" {
-  expect in_february(Coverage { through: day("2024-02-29") })
-    == Retention { active: 2, observed: 3 }
+  expect in_february(Coverage(day("2024-02-29"))) == Retention { active: 2, observed: 3 }
 }
 
 test "nobody is counted in an unfinished month" {
-  expect in_february(Coverage { through: day("2024-02-28") }) == Retention {}
+  expect in_february(Coverage(day("2024-02-28"))) == Retention {}
 }
 
 test "an outage leaves out its source's customers, even those who were seen" {
   outage = Outage { first: day("2024-02-10"), last: day("2024-02-10"), source: "ads" }
-  expect in_february(Coverage { through: day("2024-02-29"), outages: [outage] })
-    == Retention { active: 1, observed: 1 }
+  expect in_february(Coverage(day("2024-02-29"), [outage])) == Retention { active: 1, observed: 1 }
 }

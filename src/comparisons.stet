@@ -25,6 +25,7 @@ fn Snapshot.new(study: Study, cohort: Cohort, period: Period) -> Snapshot {
   claim result.label == study.label_of(cohort)
     and result.shows(cohort, period, study.coverage, study.min_visits)
 
+  tracking = study.coverage.during(period)
   groups = cohort.members.group_by(member => member.source)
   var by_source = Map<Text, Retention>()
   for source, members in groups {
@@ -36,7 +37,13 @@ fn Snapshot.new(study: Study, cohort: Cohort, period: Period) -> Snapshot {
       is_entry_of(retention, other, cohort, period, study.coverage, study.min_visits)
     }
 
-    retention = cohorts.retention(members, period, study.coverage, study.min_visits)
+    retention = if tracking.observes(source) {
+      active = members.count(member => member.is_active_in(period, study.min_visits))
+      Retention { active, observed: members.size }
+    } else {
+      Retention {}
+    }
+
     proof one_source(retention, members, source, cohort, period, study.coverage, study.min_visits)
     by_source[source] = retention
   }
@@ -88,11 +95,15 @@ pub fn at_age(study: Study, age: Age) -> List<Comparison> {
 
     period = study.period_at(cohort, age) else break
     later = Snapshot(study, cohort, period)
-    for index, earlier in reverse snapshots {
-      comparison = compare(earlier, later) else continue
-      proof fairness(comparison, earlier, later, index, at, study, age)
-      found.push(comparison)
-      break
+
+    // Without this test, each group under a long outage would search all of those before it.
+    if later.by_source.any((_, retention) => retention.observed > 0) {
+      for index, earlier in reverse snapshots {
+        comparison = compare(earlier, later) else continue
+        proof fairness(comparison, earlier, later, index, at, study, age)
+        found.push(comparison)
+        break
+      }
     }
 
     snapshots.push(later)

@@ -7,10 +7,7 @@ fn steady_months(outages: [Outage]) -> List<Comparison> {
     customer("search", "2024-0{month}-10", ["2024-0{month + 1}-20"]),
     customer("ads", "2024-0{month}-10"),
   ])
-  at_age(
-    Study(:month, everyone, Coverage { through: day("2024-05-15"), outages }, min_visits: 1),
-    1,
-  )
+  at_age(Study(:month, everyone, Coverage(day("2024-05-15"), outages), min_visits: 1), 1)
 }
 
 fn summary(comparison: Comparison) -> Text {
@@ -45,7 +42,7 @@ test "on chosen days, each member counts once, and other days don't count" {
     customer("search", "2024-02-10", ["2024-03-21"]),
     customer("ads", "2024-02-15", ["2024-02-15", "2024-03-22"]),
   ]
-  study = Study(:month, everyone, Coverage { through: day("2024-03-31") }, min_visits: 1)
+  study = Study(:month, everyone, Coverage(day("2024-03-31")), min_visits: 1)
   before = [days("2024-02-01", "2024-02-07"), days("2024-02-15", "2024-02-21")]
   after = [days("2024-03-01", "2024-03-07"), days("2024-03-15", "2024-03-21")]
 

@@ -1,60 +1,133 @@
 // Says in which periods we would have seen a customer, had they been active.
+import ./day_set { DaySet, Run, covers }
 import ./periods { Day, Period }
 
 // Tracking was down on these days, both included. With no source, it was down for everybody.
 pub data Outage { first: Day, last: Day, source: Text? = none } where first <= last
 
-fn Outage.overlaps(self, period: Period) -> Bool { @first <= period.last and period.first <= @last }
+// `through` is the last day whose activity is complete. There may be a great many outages, so their
+// days are also kept in sets.
+pub type Coverage {
+  pub readonly through: Day,
+  pub readonly outages: List<Outage>,
+  down_for_everybody: DaySet,
+  down_by_source: Map<Text, DaySet>,
+}
+  claim every day: Int {
+    covers(@down_for_everybody.runs, day) == lists(@outages, day, none)
+  }
+  claim every source: Text {
+    every day: Int {
+      (@down_by_source.get(source) is some(days) and covers(days.runs, day))
+        == lists(@outages, day, source)
+    }
+  }
 
-pub fn Outage.affects(self, source: Str) -> Bool { @source is none or @source == source }
+spec fn lists(outages: [Outage], day: Int, source: Text?) -> Bool {
+  any outage in outages {
+    outage.first <= day <= outage.last and outage.source == source
+  }
+}
 
-// `through` is the last day whose activity is complete.
-pub data Coverage { through: Day, outages: List<Outage> = [] }
+pub fn Coverage.new(through: Day, outages: [Outage] = []) -> Coverage {
+  claim result.through == through and result.outages == outages
+
+  var down_by_source = Map<Text, DaySet>()
+  groups = outages.group_by(outage => outage.source)
+  for source, group in groups {
+    invariant every name: Text {
+      every day: Int {
+        (down_by_source.get(name) is some(days) and covers(days.runs, day))
+          == (lists(outages, day, name) and not _rest.has(name))
+      }
+    }
+
+    prove group == outages.filter(outage => outage.source == source)
+    prove every day: Int {
+      (any outage in group { outage.first <= day <= outage.last }) == lists(outages, day, source)
+    }
+
+    if source is some(name) { down_by_source[name] = DaySet(runs_of(group)) }
+  }
+
+  down_for_everybody = DaySet(runs_of(outages.filter(outage => outage.source is none)))
+  Coverage { through, outages, down_for_everybody, down_by_source }
+}
+
+fn runs_of(outages: [Outage]) -> List<Run> {
+  claim every day: Int {
+    covers(result, day) == any outage in outages { outage.first <= day <= outage.last }
+  }
+
+  outages.map(outage => Run { first: outage.first, last: outage.last })
+}
 
 pub fn Coverage.has_begun(self, period: Period) -> Bool { period.first <= @through }
 
 pub fn Coverage.has_finished(self, period: Period) -> Bool { period.last <= @through }
 
-// Whether the customers from this source were tracked for the whole of this period.
-pub fn Coverage.observes(self, period: Period, source: Str) -> Bool {
-  claim result == every day in period.first..=period.last { @tracks(day, source) }
-
-  // If it isn't observed, its last day or the first that it shares with an outage wasn't tracked.
-  prove @has_finished(period) or not @tracks(period.last, source)
-  prove every outage in @outages {
-    if outage.overlaps(period) and outage.affects(source) {
-      not @tracks(max(outage.first, period.first), source)
-    }
-  }
-
-  @has_finished(period)
-    and not @outages.any(outage => outage.overlaps(period) and outage.affects(source))
-}
-
-// Whether they were tracked on any day of it.
-pub fn Coverage.observes_some_of(self, period: Period, source: Str) -> Bool {
-  claim result == any day in period.first..=period.last { @tracks(day, source) }
-
-  for day in period.first..=min(period.last, @through) {
-    if @observes(Period { label: "", first: day, last: day }, source) { return true }
-  }
-
-  false
-}
-
-// The same question for a single day, which is what the claims are worded in.
+// Whether the customers from this source were tracked on this day.
 pub spec fn Coverage.tracks(self, day: Int, source: Str) -> Bool {
   day <= @through and every outage in @outages {
     if outage.first <= day <= outage.last { outage.source is some(other) and other != source }
   }
 }
 
-// Drops the outages at other times, so that asking about each customer is cheap.
-pub fn Coverage.during(self, wanted: [Period]) -> Coverage {
-  claim every period in wanted {
-    every source: Text { result.observes(period, source) == @observes(period, source) }
+// Whether they were tracked for the whole of this period. Code asks `during` instead.
+pub spec fn Coverage.observes(self, period: Period, source: Str) -> Bool {
+  every day in period.first..=period.last { @tracks(day, source) }
+}
+
+// Who was tracked for the whole of one period.
+pub type Tracking = nobody | all_but(Set<Text>)
+
+pub fn Tracking.observes(self, source: Str) -> Bool {
+  // The test for an empty set spares hashing each customer's source in most periods.
+  self is :all_but(hidden) and (hidden.is_empty() or not hidden.has(source))
+}
+
+// Call this once for a period, and then asking about each customer is cheap.
+pub fn Coverage.during(self, period: Period) -> Tracking {
+  claim every source: Text { result.observes(source) == @observes(period, source) }
+
+  if not @has_finished(period) or @down_for_everybody.overlaps(period) { return :nobody }
+
+  var hidden = Set<Text>()
+  for source, days in @down_by_source {
+    if days.overlaps(period) { hidden.add(source) }
   }
 
-  outages = @outages.filter(outage => wanted.any(period => outage.overlaps(period)))
-  Coverage { through: @through, outages }
+  :all_but(hidden)
+}
+
+// Whether any of these sources was tracked on any day of this period.
+pub fn Coverage.tracks_any(self, period: Period, sources: [Text]) -> Bool {
+  claim result == any source in sources {
+    any day in period.first..=period.last { @tracks(day, source) }
+  }
+
+  for day in period.first..=min(period.last, @through) {
+    tracking = @during(Period { label: "", first: day, last: day })
+    if sources.any(source => tracking.observes(source)) { return true }
+  }
+
+  false
+}
+
+// Returns the days on which an outage applied to this source, or with none, to anybody. The runs
+// may overlap.
+pub fn Coverage.listed_for(self, source: Text?) -> List<Run> {
+  claim every day: Int { covers(result, day) == @is_listed(day, source) }
+
+  name = source else return runs_of(@outages)
+
+  own = @down_by_source.get(name) else return @down_for_everybody.runs
+  @down_for_everybody.runs + own.runs
+}
+
+pub spec fn Coverage.is_listed(self, day: Int, source: Text?) -> Bool {
+  any outage in @outages {
+    outage.first <= day <= outage.last
+      and (source is none or outage.source is none or outage.source == source)
+  }
 }

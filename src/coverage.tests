@@ -1,13 +1,13 @@
 import ./helpers { day, month }
 
 test "a month isn't observed until its last day is complete" {
-  expect not Coverage { through: day("2024-02-28") }.observes(month("2024-02"), "ads")
-  expect Coverage { through: day("2024-02-29") }.observes(month("2024-02"), "ads")
+  expect not Coverage(day("2024-02-28")).during(month("2024-02")).observes("ads")
+  expect Coverage(day("2024-02-29")).during(month("2024-02")).observes("ads")
 }
 
 fn observes_march(first: Str, last: Str, source: Text? = none) -> Bool {
   outage = Outage { first: day(first), last: day(last), source }
-  Coverage { through: day("2024-12-31"), outages: [outage] }.observes(month("2024-03"), "ads")
+  Coverage(day("2024-12-31"), [outage]).during(month("2024-03")).observes("ads")
 }
 
 test "an outage hides each period that it touches, and no other" {

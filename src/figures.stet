@@ -107,9 +107,16 @@ pub proof fn stricter_is_never_higher(loose: Study, strict: Study, group: Int, a
 // --min-visits never changes which cells of the retention table say open or outage.
 pub proof fn same_gaps_in_retention(one: Study, other: Study, group: Int, age: Age) {
   require one.is_laid_out_as(other), 0 <= group < one.cohorts.size
-  claim every gap in [Figure.open, Figure.outage] {
-    (retention_at(one, one.cohorts[group], age) == gap)
-      == (retention_at(other, other.cohorts[group], age) == gap)
+  claim if retention_at(one, one.cohorts[group], age) returns first
+      and retention_at(other, other.cohorts[group], age) returns second {
+    every gap in [Figure.open, Figure.outage] { (first == gap) == (second == gap) }
+  }
+
+  prove one.cohorts[group].members.size > 0
+  prove every source: Text {
+    every day: Int {
+      one.coverage.tracks(day, source) == other.coverage.tracks(day, source)
+    }
   }
 }
 

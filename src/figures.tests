@@ -12,7 +12,7 @@ fn down_on(date: Str, source: Text?) -> List<Outage> {
 
 fn in_february(through: Str, outages: [Outage] = []) -> Figure? {
   everyone = january_group()
-  study = Study(:month, everyone, Coverage { through: day(through), outages }, min_visits: 1)
+  study = Study(:month, everyone, Coverage(day(through), outages), min_visits: 1)
   retention_at(study, study.cohorts[0], 1)
 }
 
@@ -33,7 +33,7 @@ test "a group has no figure if an outage hides any of its members" {
 
 fn kept_each_month(through: Str, outages: [Outage] = []) -> List<Figure> {
   everyone = january_group()
-  turnovers(Study(:month, everyone, Coverage { through: day(through), outages }, min_visits: 1))
+  turnovers(Study(:month, everyone, Coverage(day(through), outages), min_visits: 1))
     .map(row => row.kept)
 }
 

@@ -4,7 +4,7 @@
 import cli
 import io
 import time
-import ./coverage { Coverage }
+import ./coverage { Coverage, Outage }
 import ./customers { MinVisits }
 import ./input
 import ./periods { Day, Unit }
@@ -50,10 +50,12 @@ fn warn(warning: LogLine?) {
 
 fn run(options: Options) {
   var roster = reading(options.sign_ups, path => input.read_sign_ups(path))
-  var coverage = Coverage { through: options.through.day_number() }
+  var outages = List<Outage>()
   if options.outages is some(file) {
-    coverage.outages = reading(file, path => input.read_outages(path, roster))
+    outages = reading(file, path => input.read_outages(path, roster))
   }
+
+  coverage = Coverage(options.through.day_number(), outages)
 
   reading(options.activity, path => input.read_activity(path, edit roster))
 

@@ -16,7 +16,7 @@ table observed_move(was_active: Bool, is_active: Bool) -> Move {
 
 // Both periods have to be fully observed, even for a customer who was seen in them. Counting just
 // those who were seen would make it look as if nobody left during an outage.
-pub fn move_of(
+pub spec fn move_of(
   customer: Customer,
   before: Period,
   period: Period,
@@ -50,11 +50,20 @@ pub fn move_of(
         and is_known_absent(customer, period, coverage, min_visits))
   }
 
+  is_observed =
+    coverage.observes(before, customer.source) and coverage.observes(period, customer.source)
+  move_between(customer, before, period, is_observed, min_visits)
+}
+
+fn move_between(
+  customer: Customer,
+  before: Period,
+  period: Period,
+  is_observed: Bool,
+  min_visits: MinVisits,
+) -> Move? {
   if not had_joined(customer, before) { return none }
-  if not coverage.observes(before, customer.source)
-      or not coverage.observes(period, customer.source) {
-    return :unobserved
-  }
+  if not is_observed { return :unobserved }
 
   observed_move(
     customer.is_active_in(before, min_visits),
@@ -98,13 +107,14 @@ pub fn Movement.between(
   claim result.total() == customers.count(customer => customer.signed_up <= before.last)
   claim (result.count(:unobserved) == 0) == all_are_observed(customers, before, period, coverage)
 
-  nearby = coverage.during([before, period])
+  (tracked_before, tracked_now) = (coverage.during(before), coverage.during(period))
   var counts: [Size; 5] = [0; 5]
   for at, customer in customers {
     invariant counts[0] + counts[1] + counts[2] + counts[3] + counts[4]
       == customers[..at].count(other => other.signed_up <= before.last)
 
-    if move_of(customer, before, period, nearby, min_visits) is some(move) {
+    is_observed = tracked_before.observes(customer.source) and tracked_now.observes(customer.source)
+    if move_between(customer, before, period, is_observed, min_visits) is some(move) {
       counts[Int(move)] += 1
     }
   }

@@ -16,15 +16,15 @@ fn in_march(coverage: Coverage) -> List<Size> {
 }
 
 test "each earlier customer makes one move" {
-  expect in_march(Coverage { through: day("2024-03-31") }) == [2, 1, 1, 1, 0]
+  expect in_march(Coverage(day("2024-03-31"))) == [2, 1, 1, 1, 0]
 }
 
 test "nobody lapses in an unfinished month" {
-  expect in_march(Coverage { through: day("2024-03-30") }) == [0, 0, 0, 0, 5]
+  expect in_march(Coverage(day("2024-03-30"))) == [0, 0, 0, 0, 5]
 }
 
 test "an outage in either month hides the moves of its source" {
   down = day(each("2024-02-01", "2024-03-31"))
   outages = [Outage { first: down, last: down, source: "ads" }]
-  expect in_march(Coverage { through: day("2024-03-31"), outages }) == [1, 0, 1, 1, 2]
+  expect in_march(Coverage(day("2024-03-31"), outages)) == [1, 0, 1, 1, 2]
 }

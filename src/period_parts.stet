@@ -32,9 +32,8 @@ pub fn usable(members: [Customer], unit: Unit, period: Period, coverage: Coverag
 
   var parts = List<Part>()
   for part in 0..part_count(unit) {
-    days = days_of(part, unit, period)
-    nearby = coverage.during([days])
-    if members.all(member => nearby.observes(days, member.source)) { parts.push(part) }
+    tracking = coverage.during(days_of(part, unit, period))
+    if members.all(member => tracking.observes(member.source)) { parts.push(part) }
   }
 
   parts

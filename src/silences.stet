@@ -1,15 +1,13 @@
 // Finds the runs of days on which tracking may have been down, though no outage is listed.
 import ./coverage { Coverage, Outage }
 import ./customers { Customer }
+import ./day_set { Run, covers }
 import ./periods { Day }
 
 part proofs/silences
 
 // Silence stands out only near a day on which this many customers were active.
 const busy_count = 20
-
-// Both ends are included.
-data Run { first: Day, last: Day } where first <= last
 
 // The longest comes first, then the earliest, then everybody's, then the sources' by name.
 pub fn possible_outages(customers: [Customer], coverage: Coverage) -> List<Outage> {
@@ -65,14 +63,11 @@ fn suspect_runs(members: [Customer], source: Text?, coverage: Coverage) -> List<
 
   first_sign_up = members.map(member => member.signed_up).min() else return []
   active = counts.keys().map(day => Run { first: day, last: day })
-  listed = coverage.outages
-    .filter(outage => if source is some(name) { outage.affects(name) } else { true })
-    .map(outage => Run { first: outage.first, last: outage.last })
+  listed = coverage.listed_for(source)
   prove every day: Int {
     covers(active, day) == (count_on(day, members, coverage.through) > 0)
   }
 
-  prove every day: Int { covers(listed, day) == is_listed(day, source, coverage) }
   prove every day: Int {
     is_free(day, active + listed, first_sign_up, coverage.through)
       == is_silent(day, members, source, coverage)
@@ -158,14 +153,7 @@ spec fn is_silent(day: Int, members: [Customer], source: Text?, coverage: Covera
   count_on(day, members, coverage.through) == 0
     and members.any(member => member.signed_up < day)
     and day <= coverage.through
-    and not is_listed(day, source, coverage)
-}
-
-spec fn is_listed(day: Int, source: Text?, coverage: Coverage) -> Bool {
-  any outage in coverage.outages {
-    outage.first <= day <= outage.last
-      and (source is none or outage.source is none or outage.source == source)
-  }
+    and not coverage.is_listed(day, source)
 }
 
 spec fn count_on(day: Int, members: [Customer], through: Day) -> Int {

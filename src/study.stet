@@ -75,7 +75,8 @@ pub fn Study.joined_by(self, day: Int) -> [Customer] {
 // The two differ at most in how many visits it takes to be active.
 pub spec fn Study.is_laid_out_as(self, other: Study) -> Bool {
   @unit == other.unit
-    and @coverage == other.coverage
+    and @coverage.through == other.coverage.through
+    and @coverage.outages == other.coverage.outages
     and @timeline == other.timeline
     and @customers == other.customers
     and @cohorts == other.cohorts

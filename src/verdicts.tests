@@ -6,8 +6,7 @@ fn pairs(through: Str, outages: [Outage] = [], age: Age = 1) -> List<Text> {
   everyone = [1, 2, 3, 4, 5].map(
     month => customer(if month == 3 { "search" } else { "ads" }, "2024-0{month}-05")
   )
-  at_age(Study(:month, everyone, Coverage { through: day(through), outages }, min_visits: 1), age)
-    .map(summary)
+  at_age(Study(:month, everyone, Coverage(day(through), outages), min_visits: 1), age).map(summary)
 }
 
 fn summary(row: Row) -> Text {
@@ -50,5 +49,5 @@ test "a group that shares no part is passed over" {
 }
 
 test "with no customers, there are no rows" {
-  expect at_age(Study(:week, [], Coverage { through: day("2024-01-01") }, min_visits: 1), 1) == []
+  expect at_age(Study(:week, [], Coverage(day("2024-01-01")), min_visits: 1), 1) == []
 }

@@ -94,7 +94,8 @@ fn is_silent(study: Study, period: Period) -> Bool {
   if not study.coverage.has_finished(period) { return false }
 
   earlier = study.joined_by(period.first - 1)
-  earlier.any(customer => study.coverage.observes(period, customer.source))
+  tracking = study.coverage.during(period)
+  earlier.any(customer => tracking.observes(customer.source))
     and not study.joined_by(period.last)
       .any(customer => customer.has_visits_between(period.first, period.last, min_visits: 1))
 }
@@ -125,6 +126,5 @@ fn is_silent_group(study: Study, cohort: Cohort) -> Bool {
     and not cohort.members.any(
       member => member.has_visits_between(member.signed_up + 1, through, min_visits: 1)
     )
-    and Set.of(cohort.members.map(member => member.source))
-      .any(source => study.coverage.observes_some_of(next, source))
+    and study.coverage.tracks_any(next, Set.of(cohort.members.map(member => member.source)).keys())
 }

@@ -6,8 +6,7 @@ fn every_other_day(gaps: Int) -> List<Text> {
   everyone = ["ads", "search"].flat_map(
     source => List.filled(20, customer(source, "2024-01-01", dates.map(date => date[..])))
   )
-  possible_outages(everyone, Coverage { through: day(dates[gaps - 1]) })
-    .map(line => line.unquoted())
+  possible_outages(everyone, Coverage(day(dates[gaps - 1]))).map(line => line.unquoted())
 }
 
 test "ten possible outages are shown, and any others are counted" {
@@ -20,7 +19,7 @@ test "ten possible outages are shown, and any others are counted" {
 test "a possible outage can reach either end of the calendar" {
   everyone = List.filled(20, customer("ads", "0001-01-01", ["2024-01-01"]))
     + [customer("search", "9999-12-31")]
-  lines = possible_outages(everyone, Coverage { through: day("9999-12-31") })
+  lines = possible_outages(everyone, Coverage(day("9999-12-31")))
   expect lines.map(line => line.unquoted()) == [
     "possible outage from 2024-01-02 to 9999-12-31 for everybody",
     "possible outage from 0001-01-02 to 2023-12-31 for everybody",

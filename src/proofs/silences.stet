@@ -5,10 +5,6 @@ spec fn is_free(day: Int, covered: [Run], start: Day, last: Day) -> Bool {
   start < day <= last and not covers(covered, day)
 }
 
-spec fn covers(runs: [Run], day: Int) -> Bool {
-  any run in runs { run.first <= day <= run.last }
-}
-
 spec fn is_gap(run: Run, covered: [Run], start: Day, last: Day) -> Bool {
   (every day in run.first..=run.last { is_free(day, covered, start, last) })
     and not is_free(run.first - 1, covered, start, last)
