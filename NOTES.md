@@ -1,7 +1,7 @@
 # Notes
 
 ## Open questions about the spec
-- **Should two records with the same customer and the same plain date be two visits?** They're one. The ticket for `--min-visits` says that visits are the records, and that a day may have several, but SPEC.md says that duplicate records change nothing (rule 4), and nothing tells such a pair from a duplicate. So several visits in a day need timestamps, and in a file of plain dates N counts days. Other columns are still ignored. A column that identifies each visit could tell them apart.
+None.
 
 ## Rules that must always hold
 1. A week or month that isn't over, or in which tracking was down, never counts as a customer leaving.
@@ -12,7 +12,7 @@
 6. Behavior and mix add up to the change that's shown. A different mix of sources alone is never blamed on behavior, and changed behavior alone is never blamed on the mix.
 7. Whether a source is written with capitals changes nothing that's printed.
 8. No table leaves out a source without saying so.
-9. A possible outage that's listed as it was printed is no longer reported, so long as its source is spelled as in the sign-ups. Duplicate records and the order of rows change no warning.
+9. A possible outage that's listed as it was printed is no longer reported, so long as its source is spelled as in the sign-ups. Duplicate records, the order of rows and `--min-visits` change no warning.
 10. A row of `--verdict` rests only on the days that it lists, and on those every member of both groups was tracked, each in their own group's period. Activity on any other day never changes it.
 11. Each member of the two groups counts exactly once in such a row, however many records they have.
 12. A different mix of sources alone is never called `worse` or `better`.
@@ -26,8 +26,8 @@
 - A customer with several sign-ups keeps the earliest, and only the day counts. On the same day, the source that sorts first wins.
 - A placeholder sign-up date, such as 0001-01-01, is taken as real.
 - Activity before a customer's sign-up changes no figure.
-- In every table, a customer is active in their starting period, and in any other in which they made at least `--min-visits` visits. With `--verdict`, it takes that many over all of the row's days together. No warning depends on it.
-- Each record is a visit, unless it's a duplicate: it has the same customer as another, and the same plain date or the same moment, to the nanosecond, in any zone. A plain date and a timestamp are two visits, even at midnight.
+- In every table, a customer is active in their starting period, and in any other in which they made at least `--min-visits` visits. With `--verdict`, it takes that many over all of the row's days together.
+- Each record is a visit, unless it's a duplicate: it has the same customer as another, and the same plain date or the same moment, to the nanosecond, in any zone, whatever the other columns say. A plain date and a timestamp are two visits, even at midnight.
 - If `--min-visits` is above 1, the output begins with `Active means at least N visits.` and a blank line, once for the whole run.
 - The warning that activity stops early comes when there's activity before the `--through` day and none on it, whatever comes after. So a quiet last day sets it off too.
 - Possible outages are printed once, whatever `--by` says, after the warning that activity stops early or that the last day is unfinished, and before those of empty weeks and months. The longest comes first, then the earliest, then everybody's, then the sources' by name.
