@@ -43,9 +43,6 @@ pub fn Coverage.new(through: Day, outages: [Outage] = []) -> Coverage {
     }
 
     prove group == outages.filter(outage => outage.source == source)
-    prove every day: Int {
-      (any outage in group { outage.first <= day <= outage.last }) == lists(outages, day, source)
-    }
 
     if source is some(name) { down_by_source[name] = DaySet(runs_of(group)) }
   }

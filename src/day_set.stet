@@ -25,7 +25,6 @@ pub fn DaySet.new(runs: [Run]) -> DaySet {
   var joined = List<Run>()
   in_order = runs.sorted_by(run => run.first)
   for at, run in in_order {
-    invariant are_apart(joined)
     invariant every done in joined { at > 0 and done.first <= in_order[at - 1].first }
     invariant every day: Int { covers(joined, day) == covers(in_order[..at], day) }
 

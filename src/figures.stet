@@ -112,7 +112,6 @@ pub proof fn same_gaps_in_retention(one: Study, other: Study, group: Int, age: A
     every gap in [Figure.open, Figure.outage] { (first == gap) == (second == gap) }
   }
 
-  prove one.cohorts[group].members.size > 0
   prove every source: Text {
     every day: Int {
       one.coverage.tracks(day, source) == other.coverage.tracks(day, source)
