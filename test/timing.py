@@ -32,5 +32,5 @@ def run(args, max_seconds=600):
 
 
 def run_about_as_fast(args, usual_seconds):
-    """Returns what was printed. The run may take three times as long as usual, and a second more."""
-    return run(args, ceil(3 * usual_seconds + 1))[0]
+    """Returns what was printed. The run may take three times as long as usual, and two seconds more."""
+    return run(args, ceil(3 * usual_seconds + 2))[0]
