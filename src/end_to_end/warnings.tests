@@ -1,6 +1,6 @@
 // The warnings: all together, and then of the last day, of possible outages and of whole groups.
 import time
-import server/scenarios { read_file, run_command, write_file }
+import server/scenarios { run_command, write_file }
 import ./tool { activity, add_rows, monthly, rows_of, with_no_customers, with_tool }
 
 test "signs of missing activity are pointed out" with scenarios {
@@ -117,21 +117,10 @@ test "the last day's end is compared exactly, and printed without its seconds" w
 }
 
 // Twenty customers are just enough to make the silence beside their activity stand out.
-fn write_twenty_from_ads(
-  signed_up: Str,
-  active: Str,
-  more_sign_ups: Str = "",
-  more_activity: Str = "",
-) {
-  joined = List.filled_by(20, at => "c{at + 1},{signed_up},ads\n").join("")
-  records = List.filled_by(20, at => "c{at + 1},{active}\n").join("")
-  write_file("s", "customer,date,source\n{joined}{more_sign_ups}")
-  write_file("a", "customer,date\n{records}{more_activity}")
-}
-
 test "an export that starts late is pointed out once, whatever --by says" with scenarios {
-  with_tool(() => {
-    write_twenty_from_ads("2024-01-01", "2024-02-29")
+  with_no_customers(() => {
+    add_rows("s", 1, 20, "2024-01-01,ads")
+    add_rows("a", 1, 20, "2024-02-29")
     warning = "retention: warning: possible outage from 2024-01-02 to 2024-02-28 for everybody\n"
     outcome = run_command("s a --through 2024-02-29 --by month")
     expect (outcome.exit_code, outcome.stderr) == (0, warning)
@@ -142,14 +131,15 @@ test "an export that starts late is pointed out once, whatever --by says" with s
 }
 
 test "one source's silence is pointed out, though its sign-up events still arrive" with scenarios {
-  with_tool(() => {
-    write_twenty_from_ads(
-      "2024-01-06",
-      "2024-01-07",
-      "n,2024-01-11,ads\ns,2024-01-06,search\n",
-      "c1,2024-01-08\nn,2024-01-11\n"
-        + List.filled_by(8, at => "s,2024-01-{(7 + at).zero_pad(2)}\n").join(""),
-    )
+  with_no_customers(() => {
+    add_rows("s", 1, 20, "2024-01-06,ads")
+    add_rows("s", 21, 21, "2024-01-11,ads")
+    add_rows("s", 22, 22, "2024-01-06,search")
+    add_rows("a", 1, 20, "2024-01-07")
+    add_rows("a", 1, 1, "2024-01-08")
+    add_rows("a", 21, 21, "2024-01-11")
+    for day in 7..=14 { add_rows("a", 22, 22, "2024-01-{day.zero_pad(2)}") }
+
     outcome = run_command("s a --through 2024-01-14 --by week")
     expect outcome.stderr
       == "retention: warning: possible outage from 2024-01-09 to 2024-01-14 for the source ads\n"
@@ -159,8 +149,10 @@ test "one source's silence is pointed out, though its sign-up events still arriv
 }
 
 test "silence that outlasts a listed outage is pointed out" with scenarios {
-  with_tool(() => {
-    write_twenty_from_ads("2024-01-05", "2024-01-06", more_activity: "c1,2024-01-15\n")
+  with_no_customers(() => {
+    add_rows("s", 1, 20, "2024-01-05,ads")
+    add_rows("a", 1, 20, "2024-01-06")
+    add_rows("a", 1, 1, "2024-01-15")
     write_file("o", "start,end,source\n2024-01-07,2024-01-07,\n")
     outcome = run_command("s a --outages o --through 2024-01-15 --by week")
     expect outcome.stderr.lines() == [
@@ -176,9 +168,11 @@ test "a possible outage's source is quoted as in other messages, and can be list
     with scenarios {
   (written, printed) = each(("Ads", "ads"), ("", `"(none)"`), (`"Été, TV"`, `"été, tv"`))
   command = "s a --outages o --through 2024-01-03"
-  with_tool(() => {
-    write_twenty_from_ads("2024-01-01", "2024-01-02", "s,2024-01-01,search\n", "s,2024-01-03\n")
-    write_file("s", (read_file("s") else panic("it was just written")).replace("ads", written))
+  with_no_customers(() => {
+    add_rows("s", 1, 20, "2024-01-01,{written}")
+    add_rows("s", 21, 21, "2024-01-01,search")
+    add_rows("a", 1, 20, "2024-01-02")
+    add_rows("a", 21, 21, "2024-01-03")
     write_file("o", "start,end,source\n")
     expect run_command(command).stderr
       == "retention: warning: possible outage from 2024-01-03 to 2024-01-03 for the source {printed}\n"
