@@ -3,9 +3,10 @@ import random
 import unicode
 import server/scenarios { CommandResult, read_file, run_command, start_command, write_file }
 import ./end_to_end/tool {
-  activity, add_rows, lines_of, monthly, outages, rows_of, sign_ups, with_no_customers, with_tool,
+  activity, add_rows, run_on, tables_of, monthly, outages, rows_of, sign_ups, with_no_customers,
+  with_tool,
 }
-import ./model { Change, Visit, World }
+import ./model { Visit, World }
 import ./periods { Calendar }
 
 test "--help says that --through is a UTC day" with scenarios {
@@ -151,126 +152,8 @@ test "a reader that goes away ends the tool with 141" with scenarios {
   })
 }
 
-fn run_on(world: World, visits: [Visit], options: Str) -> CommandResult {
-  write_file("s", world.sign_ups_csv())
-  write_file("a", model.activity_csv(visits))
-  write_file("o", world.outages_csv())
-  outcome = run_command(
-    "s a --outages o --through {world.through()} --min-visits {world.min_visits} {options}"
-  )
-  expect outcome.exit_code == if world.has_outage_of_unknown_source() { 1 } else { 0 }
-  outcome
-}
-
 fn printed_for(world: World, visits: [Visit], unit: Unit) -> Text {
   run_on(world, visits, "--by {unit} --periods 99").stdout
-}
-
-// Checks the line that says what active means, and returns the sections after it.
-fn tables_of(printed: Str, world: World) -> List<Str> {
-  var sections = printed.split_text("\n\n").list()
-  if world.min_visits > 1 {
-    first = sections.remove(0)
-    expect first == "Active means at least {world.min_visits} visits."
-  }
-
-  sections
-}
-
-fn expect_changes(sections: [Str], changes: [Change]) {
-  newest = changes.last() else {
-    expect sections.size == 1
-    expect sections[0].ends_with("No two groups can be compared at that age.\n")
-    return
-  }
-
-  rows = rows_of(sections[0])
-  expect rows.size == changes.size
-  for at, change in changes { expect change.allowed_rows().has(rows[at]) }
-  expect sections[0].contains("\n*: ") == changes.any(change => change.left_out.size > 0)
-
-  sources = lines_of(sections[1])
-  expect sources[0] == "Sources: {newest.title}"
-  expect sources[2..] == newest.source_lines()
-}
-
-fn expect_as_modeled(world: World, unit: Unit, age: Age, periods: Age = 99) {
-  outcome = run_on(world, world.visits, "--by {unit} --age {age} --periods {periods}")
-  printed = outcome.stdout
-  if world.has_outage_of_unknown_source() {
-    expect printed == ""
-    return
-  }
-
-  is_weekly = unit == :week
-  sections = tables_of(printed, world)
-  rows = world.retention_rows(is_weekly, periods)
-  expect rows_of(sections[0]) == rows
-  ages = rows.first().map(oldest => oldest.words().count() - 2) else 0
-  expect lines_of(sections[0])[1]
-    == "Group Customers" + List.filled_by(ages, at => " +{at + 1}").join("")
-  expect rows_of(sections[1]) == world.movement_rows(is_weekly)
-  expect_changes(sections[2..], world.changes(is_weekly, age))
-  expect outcome.stderr == world.warnings(is_weekly)
-}
-
-type SmallAge = Int where 1 <= it <= 4
-
-test "the tables match a simple model" (world: World, unit: Unit, age: SmallAge) with scenarios {
-  with_tool(() => expect_as_modeled(world, unit, age))
-}
-
-test "a crowd's tables match the model at each age" (seed: Int) with scenarios {
-  world = World.crowded(seed).with_repeat_visits(seed)
-  with_tool(() => {
-    for age in 1..=2 { expect_as_modeled(world, :month, age) }
-    expect_as_modeled(world, :week, age: 1)
-    expect_as_modeled(world, :week, age: 2, periods: 7)
-    expect_as_modeled(world, :week, age: 5, periods: 3)
-  })
-}
-
-fn expect_verdicts_as_modeled(world: World, unit: Unit, age: Age) {
-  outcome = run_on(world, world.visits, "--by {unit} --age {age} --verdict")
-  if world.has_outage_of_unknown_source() {
-    expect outcome.stdout == ""
-    return
-  }
-
-  expect outcome.stderr == world.warnings(unit == :week)
-  modeled = world.verdict_rows(unit == :week, age)
-  sections = tables_of(outcome.stdout, world)
-  rows = rows_of(sections[0])
-  expect rows.size == modeled.size
-  for at, row in modeled { expect row.allowed.has(rows[at]) }
-  expect sections[0].contains("No two groups can be compared") == modeled.is_empty()
-
-  changes = modeled.filter_map(row => row.change)
-  expect sections.size == if changes.is_empty() { 1 } else { 2 }
-  if changes.last() is some(newest) {
-    sources = lines_of(sections[1])
-    expect sources[0] == "Sources: {newest.title}"
-    expect sources[2..] == newest.source_lines()
-  }
-}
-
-test "the verdicts match the model" (world: World, unit: Unit, age: SmallAge) with scenarios {
-  with_tool(() => expect_verdicts_as_modeled(world, unit, age))
-}
-
-test "the verdicts on groups of about 30 match the model" (seed: Int, unit: Unit) with scenarios {
-  world = World.shifting(seed, unit == :week).with_repeat_visits(seed)
-  with_tool(() => {
-    for age in 1..=2 { expect_verdicts_as_modeled(world, unit, age) }
-  })
-}
-
-test "sources that are barely in a group match the model" (seed: Int) with scenarios {
-  world = World.lopsided(seed)
-  with_tool(() => {
-    expect_as_modeled(world, :month, age: 1)
-    expect_verdicts_as_modeled(world, :month, age: 1)
-  })
 }
 
 test "duplicates, the order of rows and activity that tracking missed change no verdict" (
@@ -283,28 +166,6 @@ test "duplicates, the order of rows and activity that tracking missed change no 
     printed = run_on(world, world.visits, "--verdict").stdout
     expect run_on(doubled, world.visits.reversed() + world.visits, "--verdict").stdout == printed
     expect run_on(world, world.tracked_visits(), "--verdict").stdout == printed
-  })
-}
-
-test "the warnings for patchy activity match the model" (seed: Int, unit: Unit) with scenarios {
-  world = World.patchy(seed).with_repeat_visits(seed)
-  with_tool(() => {
-    expect run_on(world, world.visits, "--by {unit}").stderr == world.warnings(unit == :week)
-  })
-}
-
-test "the warnings for groups with hardly any activity match the model" (seed: Int, unit: Unit)
-    with scenarios {
-  world = World.deserted(seed).with_repeat_visits(seed)
-  with_tool(() => expect_verdicts_as_modeled(world, unit, age: 2))
-}
-
-test "the warnings for a last day that's cut short match the model" (seed: Int) with scenarios {
-  world = World.cut_short(seed)
-  with_tool(() => {
-    outcome = run_on(world, world.visits, "--by week")
-    expect outcome.stderr == world.warnings(is_weekly: true)
-    expect run_on(world, world.visits.reversed() + world.visits, "--by week") == outcome
   })
 }
 

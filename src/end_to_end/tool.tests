@@ -1,7 +1,8 @@
 // What the tests in this folder share. They run the real main, and the real Python, on a simulated
 // machine, where the sign-ups are in the file s, the activity in a, and the outages in o.
-import server/scenarios { read_file, write_file }
+import server/scenarios { CommandResult, read_file, run_command, write_file }
 import ../main
+import ../model { Visit, World }
 
 pub const sign_ups = """
   customer,date,source
@@ -56,4 +57,27 @@ pub fn lines_of(section: Str) -> List<Text> {
 // Returns the rows that begin with a period.
 pub fn rows_of(section: Str) -> List<Text> {
   lines_of(section).filter(line => line.starts_with("20"))
+}
+
+// Writes a generated world's files, with these visits as its activity, and runs the command.
+pub fn run_on(world: World, visits: [Visit], options: Str) -> CommandResult {
+  write_file("s", world.sign_ups_csv())
+  write_file("a", model.activity_csv(visits))
+  write_file("o", world.outages_csv())
+  outcome = run_command(
+    "s a --outages o --through {world.through()} --min-visits {world.min_visits} {options}"
+  )
+  expect outcome.exit_code == if world.has_outage_of_unknown_source() { 1 } else { 0 }
+  outcome
+}
+
+// Checks the line that says what active means, and returns the sections after it.
+pub fn tables_of(printed: Str, world: World) -> List<Str> {
+  var sections = printed.split_text("\n\n").list()
+  if world.min_visits > 1 {
+    first = sections.remove(0)
+    expect first == "Active means at least {world.min_visits} visits."
+  }
+
+  sections
 }
