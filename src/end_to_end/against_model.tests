@@ -7,6 +7,12 @@ import ./tool { lines_of, rows_of, run_on, tables_of, with_tool }
 
 type SmallAge = Int where 1 <= it <= 4
 
+fn expect_sources(section: Str, newest: Change) {
+  lines = lines_of(section)
+  expect lines[0] == "Sources: {newest.title}"
+  expect lines[2..] == newest.source_lines()
+}
+
 fn expect_changes(sections: [Str], changes: [Change]) {
   newest = changes.last() else {
     expect sections.size == 1
@@ -18,10 +24,7 @@ fn expect_changes(sections: [Str], changes: [Change]) {
   expect rows.size == changes.size
   for at, change in changes { expect change.allowed_rows().has(rows[at]) }
   expect sections[0].contains("\n*: ") == changes.any(change => change.left_out.size > 0)
-
-  sources = lines_of(sections[1])
-  expect sources[0] == "Sources: {newest.title}"
-  expect sources[2..] == newest.source_lines()
+  expect_sources(sections[1], newest)
 }
 
 fn expect_as_modeled(world: World, unit: Unit, age: Age, periods: Age = 99) {
@@ -61,11 +64,7 @@ fn expect_verdicts_as_modeled(world: World, unit: Unit, age: Age) {
 
   changes = modeled.filter_map(row => row.change)
   expect sections.size == if changes.is_empty() { 1 } else { 2 }
-  if changes.last() is some(newest) {
-    sources = lines_of(sections[1])
-    expect sources[0] == "Sources: {newest.title}"
-    expect sources[2..] == newest.source_lines()
-  }
+  if changes.last() is some(newest) { expect_sources(sections[1], newest) }
 }
 
 test "the tables match a simple model" (world: World, unit: Unit, age: SmallAge) with scenarios {
