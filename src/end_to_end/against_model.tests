@@ -3,6 +3,7 @@ import server/scenarios
 import ../model { Change, World }
 import ../periods { Unit }
 import ../study { Age }
+import ../worlds { with_repeat_visits }
 import ./tool { lines_of, rows_of, run_on, tables_of, with_tool }
 
 type SmallAge = Int where 1 <= it <= 4
@@ -72,7 +73,7 @@ test "the tables match a simple model" (world: World, unit: Unit, age: SmallAge)
 }
 
 test "a crowd's tables match the model at each age" (seed: Int) with scenarios {
-  world = World.crowded(seed).with_repeat_visits(seed)
+  world = with_repeat_visits(worlds.crowded(seed), seed)
   with_tool(() => {
     for age in 1..=2 { expect_as_modeled(world, :month, age) }
     expect_as_modeled(world, :week, age: 1)
@@ -86,14 +87,14 @@ test "the verdicts match the model" (world: World, unit: Unit, age: SmallAge) wi
 }
 
 test "the verdicts on groups of about 30 match the model" (seed: Int, unit: Unit) with scenarios {
-  world = World.shifting(seed, unit == :week).with_repeat_visits(seed)
+  world = with_repeat_visits(worlds.shifting(seed, unit == :week), seed)
   with_tool(() => {
     for age in 1..=2 { expect_verdicts_as_modeled(world, unit, age) }
   })
 }
 
 test "sources that are barely in a group match the model" (seed: Int) with scenarios {
-  world = World.lopsided(seed)
+  world = worlds.lopsided(seed)
   with_tool(() => {
     expect_as_modeled(world, :month, age: 1)
     expect_verdicts_as_modeled(world, :month, age: 1)
@@ -101,7 +102,7 @@ test "sources that are barely in a group match the model" (seed: Int) with scena
 }
 
 test "the warnings for patchy activity match the model" (seed: Int, unit: Unit) with scenarios {
-  world = World.patchy(seed).with_repeat_visits(seed)
+  world = with_repeat_visits(worlds.patchy(seed), seed)
   with_tool(() => {
     expect run_on(world, world.visits, "--by {unit}").stderr == world.warnings(unit == :week)
   })
@@ -109,12 +110,12 @@ test "the warnings for patchy activity match the model" (seed: Int, unit: Unit) 
 
 test "the warnings for groups with hardly any activity match the model" (seed: Int, unit: Unit)
     with scenarios {
-  world = World.deserted(seed).with_repeat_visits(seed)
+  world = with_repeat_visits(worlds.deserted(seed), seed)
   with_tool(() => expect_verdicts_as_modeled(world, unit, age: 2))
 }
 
 test "the warnings for a last day that's cut short match the model" (seed: Int) with scenarios {
-  world = World.cut_short(seed)
+  world = worlds.cut_short(seed)
   with_tool(() => {
     outcome = run_on(world, world.visits, "--by week")
     expect outcome.stderr == world.warnings(is_weekly: true)

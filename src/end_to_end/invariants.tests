@@ -5,6 +5,7 @@ import unicode
 import server/scenarios { run_command, write_file }
 import ../model { Visit, World }
 import ../periods { Unit }
+import ../worlds { with_repeat_visits }
 import ./tool { rows_of, run_on, tables_of, with_tool }
 
 fn printed_for(world: World, visits: [Visit], unit: Unit) -> Text {
@@ -26,7 +27,7 @@ test "duplicates, the order of rows and activity that tracking missed change no 
   seed: Int,
   unit: Unit,
 ) with scenarios {
-  world = World.shifting(seed, unit == :week).with_repeat_visits(seed)
+  world = with_repeat_visits(worlds.shifting(seed, unit == :week), seed)
   doubled = World { ..world, sign_ups: world.sign_ups.reversed() + world.sign_ups }
   with_tool(() => {
     printed = run_on(world, world.visits, "--verdict").stdout
@@ -36,7 +37,7 @@ test "duplicates, the order of rows and activity that tracking missed change no 
 }
 
 test "duplicates and the order of rows change no warning" (seed: Int) with scenarios {
-  world = World.patchy(seed).with_repeat_visits(seed)
+  world = with_repeat_visits(worlds.patchy(seed), seed)
   shuffled = World {
     ..world,
     sign_ups: world.sign_ups.reversed() + world.sign_ups,
@@ -72,7 +73,7 @@ test "a customer's activity after --through changes no table and no warning" (
 }
 
 test "splitting each outage into a row for each day changes nothing" (seed: Int) with scenarios {
-  world = if each(true, false) { World.patchy(seed) } else { World.deserted(seed) }
+  world = if each(true, false) { worlds.patchy(seed) } else { worlds.deserted(seed) }
   if world.has_outage_of_unknown_source() { return }
 
   with_tool(() => {
@@ -86,7 +87,7 @@ test "splitting each outage into a row for each day changes nothing" (seed: Int)
 
 test "a possible outage that's listed as printed is no longer reported" (seed: Int, pick: u8)
     with scenarios {
-  world = World.patchy(seed)
+  world = worlds.patchy(seed)
   with_tool(() => {
     lines = run_on(world, world.visits, "--by month").stderr
       .lines()
@@ -122,7 +123,7 @@ test "raising --min-visits raises no retention, and changes no open, outage or w
   seed: Int,
   unit: Unit,
 ) with scenarios {
-  world = World.crowded(seed).with_repeat_visits(seed)
+  world = with_repeat_visits(worlds.crowded(seed), seed)
   if world.has_outage_of_unknown_source() { return }
 
   lower = World { ..world, min_visits: 1 + seed.floor_mod(3) }
@@ -159,7 +160,7 @@ fn with_some_capitals(text: Str, edit rng: random.Rng) -> Text {
 }
 
 test "capitals in a source change nothing, in any alphabet" (seed: Int) with scenarios {
-  world = World.crowded(seed)
+  world = worlds.crowded(seed)
   var rng = random.new(seed)
   files = [("s", world.sign_ups_csv()), ("o", world.outages_csv())].map(((name, csv)) => {
     (name, with_sources(csv, source => source.replace("ads", "οδός").replace("search", "été")))
