@@ -1,5 +1,4 @@
-import ./coverage { Outage }
-import ./helpers { customer, day, month }
+import ./helpers { customer, day, month, outage }
 
 test "customers are grouped by the ISO week of their sign-up, oldest first" {
   weeks = Timeline.between(:week, day("2020-12-31"), day("2021-01-31"))
@@ -29,6 +28,6 @@ test "nobody is counted in an unfinished month" {
 }
 
 test "an outage leaves out its source's customers, even those who were seen" {
-  outage = Outage { first: day("2024-02-10"), last: day("2024-02-10"), source: "ads" }
-  expect in_february(Coverage(day("2024-02-29"), [outage])) == Retention { active: 1, observed: 1 }
+  outages = [outage("2024-02-10", "2024-02-10", "ads")]
+  expect in_february(Coverage(day("2024-02-29"), outages)) == Retention { active: 1, observed: 1 }
 }

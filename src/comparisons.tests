@@ -1,5 +1,5 @@
 import ./coverage { Coverage, Outage }
-import ./helpers { customer, day }
+import ./helpers { customer, day, outage }
 
 // In each month, the customer from search comes back, and the one from ads doesn't.
 fn steady_months(outages: [Outage]) -> List<Comparison> {
@@ -20,13 +20,13 @@ test "a group whose month is unfinished isn't compared" {
 }
 
 test "a group that an outage hides is passed over" {
-  outage = Outage { first: day("2024-03-05"), last: day("2024-03-05") }
-  expect steady_months([outage]).map(summary) == ["2024-01 50.0, 2024-03 50.0"]
+  outages = [outage("2024-03-05", "2024-03-05")]
+  expect steady_months(outages).map(summary) == ["2024-01 50.0, 2024-03 50.0"]
 }
 
 test "one source's outage doesn't look like a change of mix" {
-  outage = Outage { first: day("2024-03-05"), last: day("2024-03-05"), source: "search" }
-  found = steady_months([outage])
+  outages = [outage("2024-03-05", "2024-03-05", "search")]
+  found = steady_months(outages)
   expect found.map(summary) == ["2024-01 0.0, 2024-02 0.0", "2024-02 0.0, 2024-03 0.0"]
   expect found.all(comparison => comparison.is_partial())
 }

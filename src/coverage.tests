@@ -1,4 +1,4 @@
-import ./helpers { day, month }
+import ./helpers { day, month, outage }
 
 test "a month isn't observed until its last day is complete" {
   expect not Coverage(day("2024-02-28")).during(month("2024-02")).observes("ads")
@@ -6,8 +6,8 @@ test "a month isn't observed until its last day is complete" {
 }
 
 fn observes_march(first: Str, last: Str, source: Text? = none) -> Bool {
-  outage = Outage { first: day(first), last: day(last), source }
-  Coverage(day("2024-12-31"), [outage]).during(month("2024-03")).observes("ads")
+  outages = [outage(first, last, source)]
+  Coverage(day("2024-12-31"), outages).during(month("2024-03")).observes("ads")
 }
 
 test "an outage hides each period that it touches, and no other" {

@@ -1,14 +1,12 @@
 import ./coverage { Coverage, Outage }
 import ./customers { Customer }
-import ./helpers { customer, day }
+import ./helpers { customer, day, outage }
 
 fn january_group() -> List<Customer> {
   [customer("ads", "2024-01-05"), customer("search", "2024-01-31", ["2024-02-01"])]
 }
 
-fn down_on(date: Str, source: Text?) -> List<Outage> {
-  [Outage { first: day(date), last: day(date), source }]
-}
+fn down_on(date: Str, source: Text?) -> List<Outage> { [outage(date, date, source)] }
 
 fn in_february(through: Str, outages: [Outage] = []) -> Figure? {
   everyone = january_group()

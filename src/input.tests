@@ -1,5 +1,5 @@
 import system { FakeDisk }
-import ./helpers { account, day }
+import ./helpers { account, day, outage }
 
 with Fs, Disk, FileInfo, FileControl = FakeDisk.new()
 
@@ -84,7 +84,7 @@ test "a space of any kind around a cell makes no new customer or source" {
   read_activity(file("customer,date\nann{space},2024-03-01\n"), edit roster)
   expect roster.by_id.values() == [account("ads", "2024-01-05", ["2024-03-01"])]
   expect read_outages(file("start,end,source\n2024-02-01,2024-02-01,{space}ads"), roster)
-    == [Outage { first: day("2024-02-01"), last: day("2024-02-01"), source: "ads" }]
+    == [outage("2024-02-01", "2024-02-01", "ads")]
 }
 
 test "a source is sorted in lower case, and an id keeps its case" {
@@ -127,19 +127,18 @@ test "an empty or wrong export isn't taken to mean that nobody was active" {
 
 test "an outage's source is optional" {
   roster = just_ann()
-  (first, last) = (day("2024-02-01"), day("2024-02-03"))
-  expect read_outages(file("start,end\n2024-02-01,2024-02-03"), roster) == [Outage { first, last }]
+  (first, last) = ("2024-02-01", "2024-02-03")
+  expect read_outages(file("start,end\n2024-02-01,2024-02-03"), roster) == [outage(first, last)]
   expect read_outages(
     file("start,end,source\n2024-02-01,2024-02-03,\n2024-02-01,2024-02-03,ads"),
     roster,
-  ) == [Outage { first, last }, Outage { first, last, source: "ads" }]
+  ) == [outage(first, last), outage(first, last, "ads")]
 }
 
 test "an outage covers the whole UTC days of its start and its end" {
   roster = just_ann()
   times = file("start,end\n2024-02-01T00:30:00+01:00,2024-03-01T00:00:00Z")
-  expect read_outages(times, roster)
-    == [Outage { first: day("2024-01-31"), last: day("2024-03-01") }]
+  expect read_outages(times, roster) == [outage("2024-01-31", "2024-03-01")]
 }
 
 test "an outage that would hide nobody is refused" {

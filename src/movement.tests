@@ -1,5 +1,4 @@
-import ./coverage { Outage }
-import ./helpers { customer, day, month }
+import ./helpers { customer, day, month, outage }
 
 // Returns how many stayed, lapsed, returned, were still away and weren't observed in March.
 fn in_march(coverage: Coverage) -> List<Size> {
@@ -24,7 +23,7 @@ test "nobody lapses in an unfinished month" {
 }
 
 test "an outage in either month hides the moves of its source" {
-  down = day(each("2024-02-01", "2024-03-31"))
-  outages = [Outage { first: down, last: down, source: "ads" }]
+  down = each("2024-02-01", "2024-03-31")
+  outages = [outage(down, down, "ads")]
   expect in_march(Coverage(day("2024-03-31"), outages)) == [1, 0, 1, 1, 2]
 }
