@@ -51,14 +51,3 @@ grep -Eq ' 0\.1% +0\.0% +-0\.1 +-0\.1 +0\.0 +0\.1 +unclear$' verdicts
   --min-visits 3 > regulars
 stayed=$(awk -F, '$2 ~ /^2020-09/ && substr($1, 2) + 0 < 30000 && ++visits[$1] == 3' activity.csv | wc -l)
 grep -Eq "^2020-09 +30000 +$((stayed)) " regulars
-
-# One customer comes every minute, and the export has the newest first.
-printf 'customer,date,source\nbot,2021-01-31,ads\n' > bot.csv
-python3 - > minutes.csv <<'END'
-from datetime import datetime, timedelta
-print("customer,date")
-for minute in range(300_000):
-    print(f"bot,{datetime(2021, 3, 10) - timedelta(minutes=minute)}Z")
-END
-"$PROGRAM" bot.csv minutes.csv --through 2021-03-10 --by month --min-visits 3 > regulars
-grep -Eq '^2021-01 +1 +100\.0% +open$' regulars

@@ -1,6 +1,7 @@
 #!/usr/bin/env python3
 """The order of the activity file changes nothing that's printed, and hardly changes the time."""
 import random
+import re
 from datetime import datetime, timedelta
 
 from timing import run, run_about_as_fast, write
@@ -15,6 +16,12 @@ write("newest.csv", "customer,date", reversed(rows))
 options = "--through 2023-12-31 --by month --min-visits 100"
 printed, seconds = run(f"signups.csv oldest.csv {options}")
 assert run_about_as_fast(f"signups.csv newest.csv {options}", seconds) == printed
+
+# One customer comes every minute, and the export has the newest first.
+write("signups.csv", "customer,date,source", ["bot,2021-01-31,ads"])
+write("newest.csv", "customer,date", (f"bot,{datetime(2021, 3, 10) - timedelta(minutes=at)}Z" for at in range(300_000)))
+(tables, _), _ = run("signups.csv newest.csv --through 2021-03-10 --by month --min-visits 3")
+assert re.search(r"^2021-01 +1 +100\.0% +open$", tables.decode(), re.MULTILINE)
 
 # One customer's records may be within a day or spread over centuries, in any order, with any N.
 write("signups.csv", "customer,date,source", ["bot,2021-01-01,ads"])
