@@ -171,3 +171,120 @@ test "hidden sources are left out of the shares that say who is barely there" wi
       """
   })
 }
+
+test "a sign-up after --through joins its group, and is new if its month has begun" with scenarios {
+  with_tool(() => {
+    write_file(
+      "s",
+      """
+        customer,date,source
+        a,2024-01-05,ads
+        b,2024-01-06,search
+        c,2024-02-05,ads
+        d,2024-02-06,ads
+        e,2024-02-07,search
+        f,2024-05-20,ads
+        g,2024-07-01,ads
+        """,
+    )
+    write_file(
+      "a",
+      """
+        customer,date
+        a,2024-02-10
+        b,2024-03-10
+        c,2024-04-01
+        e,2024-04-30
+        a,2024-05-10
+        """,
+    )
+
+    outcome = run_command("s a --through 2024-05-10 --by month --periods 2 --age 2")
+    expect outcome.exit_code == 0
+    expect outcome.stdout == """
+      Retention: the share of each starting group that's active, by months since sign-up
+      Group    Customers     +1     +2
+      2024-01          2  50.0%  50.0%
+      2024-02          3   0.0%  66.7%
+      2024-05          1
+      2024-07          1
+      open: the month isn't over. outage: tracking was down for some or all of the group.
+
+      Movement: what earlier customers did, compared with the month before
+      Period   New  Stayed  Lapsed  Returned  Still away  Unobserved   Kept
+      2024-02    3       1       1         0           0           0  50.0%
+      2024-03    0       0       4         1           0           0   0.0%
+      2024-04    0       0       1         2           2           0   0.0%
+      2024-05    1       0       0         0           0           5   open
+      Kept: stayed, out of stayed and lapsed. Unobserved: either month is open or had an outage.
+
+      Behavior or mix: changes in retention at month +2, in percentage points
+      Groups              Before  After  Change  Behavior    Mix
+      2024-01 to 2024-02   50.0%  66.7%   +16.7     +29.2  -12.5
+
+      Sources: 2024-01 to 2024-02
+      Source  Share before  Share after  Retention before  Retention after
+      ads            50.0%        66.7%         0.0% of 1       50.0% of 2
+      search         50.0%        33.3%       100.0% of 1      100.0% of 1
+
+      """
+  })
+}
+
+test "weeks and months both cross New Year" with scenarios {
+  with_tool(() => {
+    write_file(
+      "s",
+      """
+        customer,date,source
+        a,2020-12-27,ads
+        b,2020-12-31,ads
+        c,2021-01-03,search
+        d,2021-01-03T23:30:00-01:00,ads
+        """,
+    )
+    write_file("a", "customer,date\na,2021-01-03\nb,2021-01-04\nd,2021-01-12\n")
+
+    outcome = run_command("s a --through 2021-01-12")
+    expect outcome.exit_code == 0
+    expect outcome.stdout == """
+      Retention: the share of each starting group that's active, by weeks since sign-up
+      Group     Customers      +1    +2    +3
+      2020-W52          1  100.0%  0.0%  open
+      2020-W53          2   50.0%  open
+      2021-W01          1    open
+      open: the week isn't over. outage: tracking was down for some or all of the group.
+
+      Movement: what earlier customers did, compared with the week before
+      Period    New  Stayed  Lapsed  Returned  Still away  Unobserved    Kept
+      2020-W53    2       1       0         0           0           0  100.0%
+      2021-W01    1       1       2         0           0           0   33.3%
+      2021-W02    0       0       0         0           0           4    open
+      Kept: stayed, out of stayed and lapsed. Unobserved: either week is open or had an outage.
+
+      Behavior or mix: changes in retention at week +1, in percentage points
+      Groups                Before  After  Change  Behavior    Mix
+      2020-W52 to 2020-W53  100.0%  50.0%   -50.0       0.0  -50.0
+
+      Sources: 2020-W52 to 2020-W53
+      Source  Share before  Share after  Retention before  Retention after
+      ads           100.0%        50.0%       100.0% of 1      100.0% of 1
+      search          0.0%        50.0%                 -        0.0% of 1
+
+      Retention: the share of each starting group that's active, by months since sign-up
+      Group    Customers    +1
+      2020-12          2  open
+      2021-01          2
+      open: the month isn't over. outage: tracking was down for some or all of the group.
+
+      Movement: what earlier customers did, compared with the month before
+      Period   New  Stayed  Lapsed  Returned  Still away  Unobserved  Kept
+      2021-01    2       0       0         0           0           2  open
+      Kept: stayed, out of stayed and lapsed. Unobserved: either month is open or had an outage.
+
+      Behavior or mix: changes in retention at month +1, in percentage points
+      No two groups can be compared at that age.
+
+      """
+  })
+}
