@@ -1,7 +1,7 @@
 // Starting groups, and how many of their members are active later on.
 import ./coverage { Coverage }
 import ./customers { Customer, MinVisits }
-import ./periods { Period }
+import ./periods { Run }
 import ./timeline { Timeline }
 
 // The customers who signed up in one period. `start` is that period's position in the timeline.
@@ -24,7 +24,7 @@ pub fn group(customers: [Customer], timeline: Timeline) -> List<Cohort> {
     proof filter_same(
       customers,
       customer => timeline.position_of(customer.signed_up) == start,
-      customer => timeline.periods[start].has(customer.signed_up),
+      customer => timeline.periods[start].days.has(customer.signed_up),
     )
     cohorts.push(Cohort { start, members })
   }
@@ -44,7 +44,7 @@ pub spec fn are_groups_of(cohorts: [Cohort], customers: [Customer], timeline: Ti
 pub spec fn is_group_of(cohort: Cohort, customers: [Customer], timeline: Timeline) -> Bool {
   timeline.periods.get(cohort.start) is some(period)
     and cohort.members.size > 0
-    and cohort.members == customers.filter(customer => period.has(customer.signed_up))
+    and cohort.members == customers.filter(customer => period.days.has(customer.signed_up))
 }
 
 // Of the customers who were fully observed in a period, how many were active.
@@ -52,53 +52,52 @@ pub data Retention { active: Size = 0, observed: Size = 0 } where active <= obse
 
 pub fn retention(
   members: [Customer],
-  period: Period,
+  days: Run,
   coverage: Coverage,
   min_visits: MinVisits,
 ) -> Retention {
-  claim result.observed == members.count(member => coverage.observes(period, member.source))
+  claim result.observed == members.count(member => coverage.observes(days, member.source))
   claim result.active == members.count(
-    member => coverage.observes(period, member.source) and member.is_active_in(period, min_visits)
+    member => coverage.observes(days, member.source) and member.is_active_in(days, min_visits)
   )
 
   // Only those who are known to have been away can lower the figure.
   claim result.observed - result.active
-    == members.count(member => is_known_absent(member, period, coverage, min_visits))
+    == members.count(member => is_known_absent(member, days, coverage, min_visits))
 
-  tracking = coverage.during(period)
+  tracking = coverage.during(days)
   var active = 0, observed = 0
   for at, member in members {
     invariant observed - active
-      == members[..at].count(other => is_known_absent(other, period, coverage, min_visits))
+      == members[..at].count(other => is_known_absent(other, days, coverage, min_visits))
 
     if not tracking.observes(member.source) { continue }
     observed += 1
-    if member.is_active_in(period, min_visits) { active += 1 }
+    if member.is_active_in(days, min_visits) { active += 1 }
   }
 
   Retention { active, observed }
 }
 
-// Every day of the period is over and was tracked, and the customer made too few visits in it.
+// Each of these days is over and was tracked, and the customer made too few visits on them.
 pub spec fn is_known_absent(
   customer: Customer,
-  period: Period,
+  days: Run,
   coverage: Coverage,
   min_visits: MinVisits,
 ) -> Bool {
-  not period.has(customer.signed_up)
-    and customer.visits.count(visit => period.has(visit.day)) < min_visits
-    and every day in period.first..=period.last { coverage.tracks(day, customer.source) }
+  not days.has(customer.signed_up)
+    and customer.visits.count(visit => days.has(visit.day)) < min_visits
+    and every day in days.first..=days.last { coverage.tracks(day, customer.source) }
 }
 
 // The tables treat a customer as absent exactly when they're known to have been.
 pub proof fn known_absence(
   customer: Customer,
-  period: Period,
+  days: Run,
   coverage: Coverage,
   min_visits: MinVisits,
 ) {
-  claim is_known_absent(customer, period, coverage, min_visits)
-    == (coverage.observes(period, customer.source)
-      and not customer.is_active_in(period, min_visits))
+  claim is_known_absent(customer, days, coverage, min_visits)
+    == (coverage.observes(days, customer.source) and not customer.is_active_in(days, min_visits))
 }

@@ -3,7 +3,7 @@ import ./cohorts { Cohort, Retention }
 import ./coverage { Coverage }
 import ./customers { Customer, MinVisits }
 import ./mix { SourceChange, Split, size_after, size_before }
-import ./periods { Period }
+import ./periods { Period, Run }
 import ./study { Age, Study }
 
 part proofs/comparisons
@@ -25,7 +25,7 @@ fn Snapshot.new(study: Study, cohort: Cohort, period: Period) -> Snapshot {
   claim result.label == study.label_of(cohort)
     and result.shows(cohort, period, study.coverage, study.min_visits)
 
-  tracking = study.coverage.during(period)
+  tracking = study.coverage.during(period.days)
   groups = cohort.members.group_by(member => member.source)
   var by_source = Map<Text, Retention>()
   for source, members in groups {
@@ -38,7 +38,7 @@ fn Snapshot.new(study: Study, cohort: Cohort, period: Period) -> Snapshot {
     }
 
     retention = if tracking.observes(source) {
-      active = members.count(member => member.is_active_in(period, study.min_visits))
+      active = members.count(member => member.is_active_in(period.days, study.min_visits))
       Retention { active, observed: members.size }
     } else {
       Retention {}
@@ -52,7 +52,7 @@ fn Snapshot.new(study: Study, cohort: Cohort, period: Period) -> Snapshot {
 }
 
 // Counts every member, so the caller has to choose days on which they were all tracked.
-fn Snapshot.on_days(study: Study, cohort: Cohort, days: [Period]) -> Snapshot {
+fn Snapshot.on_days(study: Study, cohort: Cohort, days: [Run]) -> Snapshot {
   claim result.label == study.label_of(cohort) and result.counts(cohort, days, study.min_visits)
 
   var by_source = Map<Text, Retention>()
@@ -116,9 +116,9 @@ pub fn at_age(study: Study, age: Age) -> List<Comparison> {
 pub fn on_days(
   study: Study,
   earlier: Cohort,
-  before: [Period],
+  before: [Run],
   later: Cohort,
-  after: [Period],
+  after: [Run],
 ) -> Comparison {
   require earlier.members.size > 0, later.members.size > 0
   claim result.earlier == study.label_of(earlier) and result.later == study.label_of(later)
@@ -214,7 +214,7 @@ spec fn has_source(cohort: Cohort, source: Str) -> Bool {
 
 // The group has members from this source, and they weren't tracked for the whole of the period.
 spec fn is_hidden(source: Str, cohort: Cohort, period: Period, coverage: Coverage) -> Bool {
-  has_source(cohort, source) and not coverage.observes(period, source)
+  has_source(cohort, source) and not coverage.observes(period.days, source)
 }
 
 // It counts each of the group's members from this source, once.
@@ -227,7 +227,7 @@ spec fn is_retention_of(
 ) -> Bool {
   retention.observed == cohort.members.count(member => member.source == source)
     and retention.active == cohort.members.count(
-      member => member.source == source and member.is_active_in(period, min_visits)
+      member => member.source == source and member.is_active_in(period.days, min_visits)
     )
 }
 
@@ -235,9 +235,9 @@ spec fn is_retention_of(
 pub spec fn Comparison.counts_everybody(
   self,
   earlier: Cohort,
-  before: [Period],
+  before: [Run],
   later: Cohort,
-  after: [Period],
+  after: [Run],
   min_visits: MinVisits,
 ) -> Bool {
   @hidden.is_empty()
@@ -263,7 +263,7 @@ spec fn is_count_of(
   counted: Retention,
   source: Str,
   members: [Customer],
-  days: [Period],
+  days: [Run],
   min_visits: MinVisits,
 ) -> Bool {
   counted.observed == members.count(member => member.source == source)
@@ -271,7 +271,7 @@ spec fn is_count_of(
       == members.count(member => member.source == source and is_active_on(member, days, min_visits))
 }
 
-spec fn is_active_on(member: Customer, days: [Period], min_visits: MinVisits) -> Bool {
-  days.any(period => period.has(member.signed_up))
-    or member.visits.count(visit => days.any(period => period.has(visit.day))) >= min_visits
+spec fn is_active_on(member: Customer, days: [Run], min_visits: MinVisits) -> Bool {
+  days.any(run => run.has(member.signed_up))
+    or member.visits.count(visit => days.any(run => run.has(visit.day))) >= min_visits
 }

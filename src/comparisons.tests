@@ -1,5 +1,5 @@
 import ./coverage { Coverage, Outage }
-import ./helpers { customer, day, outage }
+import ./helpers { customer, day, days, outage }
 
 // In each month, the customer from search comes back, and the one from ads doesn't.
 fn steady_months(outages: [Outage]) -> List<Comparison> {
@@ -29,10 +29,6 @@ test "one source's outage doesn't look like a change of mix" {
   found = steady_months(outages)
   expect found.map(summary) == ["2024-01 0.0, 2024-02 0.0", "2024-02 0.0, 2024-03 0.0"]
   expect found.all(comparison => comparison.is_partial())
-}
-
-fn days(first: Str, last: Str) -> Period {
-  Period { label: "", first: day(first), last: day(last) }
 }
 
 test "on chosen days, each member counts once, and other days don't count" {

@@ -1,6 +1,6 @@
-// Says in which periods we would have seen a customer, had they been active.
-import ./day_set { DaySet, Run, covers }
-import ./periods { Day, Period }
+// Says on which days we would have seen a customer, had they been active.
+import ./day_set { DaySet, covers }
+import ./periods { Day, Run }
 
 // Tracking was down on these days, both included. With no source, it was down for everybody.
 pub data Outage { first: Day, last: Day, source: Text? = none } where first <= last
@@ -59,9 +59,9 @@ fn runs_of(outages: [Outage]) -> List<Run> {
   outages.map(outage => Run { first: outage.first, last: outage.last })
 }
 
-pub fn Coverage.has_begun(self, period: Period) -> Bool { period.first <= @through }
+pub fn Coverage.has_begun(self, days: Run) -> Bool { days.first <= @through }
 
-pub fn Coverage.has_finished(self, period: Period) -> Bool { period.last <= @through }
+pub fn Coverage.has_finished(self, days: Run) -> Bool { days.last <= @through }
 
 // Whether the customers from this source were tracked on this day.
 pub spec fn Coverage.tracks(self, day: Int, source: Str) -> Bool {
@@ -70,12 +70,12 @@ pub spec fn Coverage.tracks(self, day: Int, source: Str) -> Bool {
   }
 }
 
-// Whether they were tracked for the whole of this period. Code asks `during` instead.
-pub spec fn Coverage.observes(self, period: Period, source: Str) -> Bool {
-  every day in period.first..=period.last { @tracks(day, source) }
+// Whether they were tracked on all of these days. Code asks `during` instead.
+pub spec fn Coverage.observes(self, days: Run, source: Str) -> Bool {
+  every day in days.first..=days.last { @tracks(day, source) }
 }
 
-// Who was tracked for the whole of one period.
+// Who was tracked for the whole of a run of days.
 pub type Tracking = nobody | all_but(Set<Text>)
 
 pub fn Tracking.observes(self, source: Str) -> Bool {
@@ -83,28 +83,28 @@ pub fn Tracking.observes(self, source: Str) -> Bool {
   self is :all_but(hidden) and (hidden.is_empty() or not hidden.has(source))
 }
 
-// Call this once for a period, and then asking about each customer is cheap.
-pub fn Coverage.during(self, period: Period) -> Tracking {
-  claim every source: Text { result.observes(source) == @observes(period, source) }
+// Call this once for a run, and then asking about each customer is cheap.
+pub fn Coverage.during(self, days: Run) -> Tracking {
+  claim every source: Text { result.observes(source) == @observes(days, source) }
 
-  if not @has_finished(period) or @down_for_everybody.overlaps(period) { return :nobody }
+  if not @has_finished(days) or @down_for_everybody.overlaps(days) { return :nobody }
 
   var hidden = Set<Text>()
-  for source, days in @down_by_source {
-    if days.overlaps(period) { hidden.add(source) }
+  for source, down in @down_by_source {
+    if down.overlaps(days) { hidden.add(source) }
   }
 
   :all_but(hidden)
 }
 
-// Whether any of these sources was tracked on any day of this period.
-pub fn Coverage.tracks_any(self, period: Period, sources: [Text]) -> Bool {
+// Whether any of these sources was tracked on any of these days.
+pub fn Coverage.tracks_any(self, days: Run, sources: [Text]) -> Bool {
   claim result == any source in sources {
-    any day in period.first..=period.last { @tracks(day, source) }
+    any day in days.first..=days.last { @tracks(day, source) }
   }
 
-  for day in period.first..=min(period.last, @through) {
-    tracking = @during(Period { label: "", first: day, last: day })
+  for day in days.first..=min(days.last, @through) {
+    tracking = @during(Run { first: day, last: day })
     if sources.any(source => tracking.observes(source)) { return true }
   }
 

@@ -1,5 +1,5 @@
 // Who signed up, and when they made their visits.
-import ./periods { Day, Period }
+import ./periods { Day, Run }
 
 // A plain date has this in place of a time, since an optional can't be ordered.
 const no_time = -1
@@ -43,19 +43,19 @@ pub proof fn only_different_records_count(one: Account, other: Account) {
 }
 
 // Signing up is enough by itself.
-pub fn Customer.is_active_in(self, period: Period, min_visits: MinVisits) -> Bool {
+pub fn Customer.is_active_in(self, days: Run, min_visits: MinVisits) -> Bool {
   claim result
-    == (period.has(@signed_up) or @visits.count(visit => period.has(visit.day)) >= min_visits)
+    == (days.has(@signed_up) or @visits.count(visit => days.has(visit.day)) >= min_visits)
 
-  period.has(@signed_up) or @has_visits_between(period.first, period.last, min_visits)
+  days.has(@signed_up) or @has_visits_between(days.first, days.last, min_visits)
 }
 
 // The visits on all of these days are counted together.
-pub fn Customer.is_active_on(self, days: [Period], min_visits: MinVisits) -> Bool {
+pub fn Customer.is_active_on(self, days: [Run], min_visits: MinVisits) -> Bool {
   is_among(@signed_up, days) or @visits.count(visit => is_among(visit.day, days)) >= min_visits
 }
 
-fn is_among(day: Day, days: [Period]) -> Bool { days.any(period => period.has(day)) }
+fn is_among(day: Day, days: [Run]) -> Bool { days.any(run => run.has(day)) }
 
 // Both days are included.
 pub fn Customer.has_visits_between(self, first: Int, last: Int, min_visits: MinVisits) -> Bool {

@@ -1,8 +1,5 @@
 // A set of days that's quick to ask about, however many runs it was made from.
-import ./periods { Day, Period }
-
-// Both ends are included.
-pub data Run { first: Day, last: Day } where first <= last
+import ./periods { Run }
 
 pub spec fn covers(runs: [Run], day: Int) -> Bool {
   any run in runs { run.first <= day <= run.last }
@@ -38,11 +35,11 @@ pub fn DaySet.new(runs: [Run]) -> DaySet {
   DaySet { runs: joined }
 }
 
-pub fn DaySet.overlaps(self, period: Period) -> Bool {
-  claim result == any day in period.first..=period.last { covers(@runs, day) }
+pub fn DaySet.overlaps(self, days: Run) -> Bool {
+  claim result == any day in days.first..=days.last { covers(@runs, day) }
 
-  at = @runs.partition_point(run => run.last < period.first)
+  at = @runs.partition_point(run => run.last < days.first)
   run = @runs.get(at) else return false
-  prove run.first > period.last or covers(@runs, max(run.first, period.first))
-  run.first <= period.last
+  prove run.first > days.last or covers(@runs, max(run.first, days.first))
+  run.first <= days.last
 }

@@ -10,28 +10,30 @@ pub type Figure = open | outage | rate(Retention)
 pub fn retention_at(study: Study, cohort: Cohort, age: Age) -> Figure? {
   claim (result is none) == (study.period_at(cohort, age) is none)
   claim if study.period_at(cohort, age) is some(period) {
-    (result == :open) == (period.last > study.coverage.through)
+    (result == :open) == (period.days.last > study.coverage.through)
   }
 
   // There's a rate exactly when every member was tracked on every day, and only those who are known
   // to have been away lower it.
   claim if study.period_at(cohort, age) is some(period) and cohort.members.size > 0 {
     (result is some(:rate(_))) == every member in cohort.members {
-      every day in period.first..=period.last { study.coverage.tracks(day, member.source) }
+      every day in period.days.first..=period.days.last {
+        study.coverage.tracks(day, member.source)
+      }
     }
   }
 
   claim if study.period_at(cohort, age) is some(period) and result is some(:rate(rate)) {
     rate.observed == cohort.members.size
       and rate.observed - rate.active == cohort.members.count(
-        member => is_known_absent(member, period, study.coverage, study.min_visits)
+        member => is_known_absent(member, period.days, study.coverage, study.min_visits)
       )
   }
 
   period = try study.period_at(cohort, age)
-  if not study.coverage.has_finished(period) { return :open }
+  if not study.coverage.has_finished(period.days) { return :open }
 
-  retention = cohorts.retention(cohort.members, period, study.coverage, study.min_visits)
+  retention = cohorts.retention(cohort.members, period.days, study.coverage, study.min_visits)
   if retention.observed < cohort.members.size { :outage } else { :rate(retention) }
 }
 
@@ -49,9 +51,9 @@ pub fn turnovers(study: Study) -> List<Turnover> {
 
 fn turnover(study: Study, at: Int) -> Turnover {
   require 1 <= at < study.timeline.periods.size
-  spec before = study.timeline.periods[at - 1]
-  spec now = study.timeline.periods[at]
-  claim result.label == now.label
+  spec before = study.timeline.periods[at - 1].days
+  spec now = study.timeline.periods[at].days
+  claim result.label == study.timeline.periods[at].label
 
   // Everybody in the study is counted, once.
   claim result.joined == study.customers.count(customer => now.has(customer.signed_up))
@@ -76,14 +78,15 @@ fn turnover(study: Study, at: Int) -> Turnover {
 
   periods = study.timeline.periods
   period = periods[at]
-  earlier = study.joined_by(period.first - 1)
-  movement = Movement.between(periods[at - 1], period, earlier, study.coverage, study.min_visits)
+  earlier = study.joined_by(period.days.first - 1)
+  movement =
+    Movement.between(periods[at - 1].days, period.days, earlier, study.coverage, study.min_visits)
   prove all_are_observed(earlier, before, now, study.coverage)
     == all_are_observed(study.customers, before, now, study.coverage)
   Turnover {
     label: period.label,
-    joined: study.joined_by(period.last).size - earlier.size,
-    kept: if study.coverage.has_finished(period) { kept(movement) } else { :open },
+    joined: study.joined_by(period.days.last).size - earlier.size,
+    kept: if study.coverage.has_finished(period.days) { kept(movement) } else { :open },
     movement,
   }
 }

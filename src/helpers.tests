@@ -4,16 +4,18 @@ import ./cohorts { Retention }
 import ./coverage { Outage }
 import ./customers { Account, Customer, Visit }
 import ./mix { SourceChange }
-import ./periods { Day, Period }
+import ./periods { Day, Run }
 
 pub fn day(text: Str) -> Day {
   date = time.Date.parse(text) else panic("a test's dates are valid")
   date.day_number()
 }
 
-pub fn month(label: Str) -> Period {
+pub fn days(first: Str, last: Str) -> Run { Run { first: day(first), last: day(last) } }
+
+pub fn month(label: Str) -> Run {
   parsed = time.YearMonth.parse(label) else panic("a test's months are valid")
-  Period { label, first: parsed.first_day().day_number(), last: parsed.last_day().day_number() }
+  Run { first: parsed.first_day().day_number(), last: parsed.last_day().day_number() }
 }
 
 pub fn outage(first: Str, last: Str, source: Text? = none) -> Outage {

@@ -2,7 +2,7 @@
 import ./cohorts { is_known_absent }
 import ./coverage { Coverage }
 import ./customers { Customer, MinVisits }
-import ./periods { Period }
+import ./periods { Run }
 
 // What became of a customer who had signed up by the end of the earlier period.
 pub type Move = stayed | lapsed | returned | still_away | unobserved
@@ -18,8 +18,8 @@ table observed_move(was_active: Bool, is_active: Bool) -> Move {
 // those who were seen would make it look as if nobody left during an outage.
 pub spec fn move_of(
   customer: Customer,
-  before: Period,
-  period: Period,
+  before: Run,
+  now: Run,
   coverage: Coverage,
   min_visits: MinVisits,
 ) -> Move? {
@@ -29,57 +29,54 @@ pub spec fn move_of(
   claim if result is some(move) {
     (move is :stayed)
       == (is_known_active(customer, before, coverage, min_visits)
-        and is_known_active(customer, period, coverage, min_visits))
+        and is_known_active(customer, now, coverage, min_visits))
   }
 
   claim if result is some(move) {
     (move is :lapsed)
       == (is_known_active(customer, before, coverage, min_visits)
-        and is_known_absent(customer, period, coverage, min_visits))
+        and is_known_absent(customer, now, coverage, min_visits))
   }
 
   claim if result is some(move) {
     (move is :returned)
       == (is_known_absent(customer, before, coverage, min_visits)
-        and is_known_active(customer, period, coverage, min_visits))
+        and is_known_active(customer, now, coverage, min_visits))
   }
 
   claim if result is some(move) {
     (move is :still_away)
       == (is_known_absent(customer, before, coverage, min_visits)
-        and is_known_absent(customer, period, coverage, min_visits))
+        and is_known_absent(customer, now, coverage, min_visits))
   }
 
   is_observed =
-    coverage.observes(before, customer.source) and coverage.observes(period, customer.source)
-  move_between(customer, before, period, is_observed, min_visits)
+    coverage.observes(before, customer.source) and coverage.observes(now, customer.source)
+  move_between(customer, before, now, is_observed, min_visits)
 }
 
 fn move_between(
   customer: Customer,
-  before: Period,
-  period: Period,
+  before: Run,
+  now: Run,
   is_observed: Bool,
   min_visits: MinVisits,
 ) -> Move? {
   if not had_joined(customer, before) { return none }
   if not is_observed { return :unobserved }
 
-  observed_move(
-    customer.is_active_in(before, min_visits),
-    customer.is_active_in(period, min_visits),
-  )
+  observed_move(customer.is_active_in(before, min_visits), customer.is_active_in(now, min_visits))
 }
 
-fn had_joined(customer: Customer, period: Period) -> Bool { customer.signed_up <= period.last }
+fn had_joined(customer: Customer, days: Run) -> Bool { customer.signed_up <= days.last }
 
 spec fn is_known_active(
   customer: Customer,
-  period: Period,
+  days: Run,
   coverage: Coverage,
   min_visits: MinVisits,
 ) -> Bool {
-  coverage.observes(period, customer.source) and customer.is_active_in(period, min_visits)
+  coverage.observes(days, customer.source) and customer.is_active_in(days, min_visits)
 }
 
 // How many customers made each move.
@@ -92,29 +89,28 @@ pub spec fn Movement.total(self) -> Int {
 }
 
 pub fn Movement.between(
-  before: Period,
-  period: Period,
+  before: Run,
+  now: Run,
   customers: [Customer],
   coverage: Coverage,
   min_visits: MinVisits,
 ) -> Movement {
   claim every move: Move {
-    result.count(move) == customers.count(
-      customer => move_of(customer, before, period, coverage, min_visits) == move
-    )
+    result.count(move)
+      == customers.count(customer => move_of(customer, before, now, coverage, min_visits) == move)
   }
 
   claim result.total() == customers.count(customer => customer.signed_up <= before.last)
-  claim (result.count(:unobserved) == 0) == all_are_observed(customers, before, period, coverage)
+  claim (result.count(:unobserved) == 0) == all_are_observed(customers, before, now, coverage)
 
-  (tracked_before, tracked_now) = (coverage.during(before), coverage.during(period))
+  (tracked_before, tracked_now) = (coverage.during(before), coverage.during(now))
   var counts: [Size; 5] = [0; 5]
   for at, customer in customers {
     invariant counts[0] + counts[1] + counts[2] + counts[3] + counts[4]
       == customers[..at].count(other => other.signed_up <= before.last)
 
     is_observed = tracked_before.observes(customer.source) and tracked_now.observes(customer.source)
-    if move_between(customer, before, period, is_observed, min_visits) is some(move) {
+    if move_between(customer, before, now, is_observed, min_visits) is some(move) {
       counts[Int(move)] += 1
     }
   }
@@ -125,13 +121,13 @@ pub fn Movement.between(
 // Everybody who had joined by the end of the earlier period was tracked for the whole of both.
 pub spec fn all_are_observed(
   customers: [Customer],
-  before: Period,
-  period: Period,
+  before: Run,
+  now: Run,
   coverage: Coverage,
 ) -> Bool {
   every customer in customers {
     if customer.signed_up <= before.last {
-      coverage.observes(before, customer.source) and coverage.observes(period, customer.source)
+      coverage.observes(before, customer.source) and coverage.observes(now, customer.source)
     }
   }
 }

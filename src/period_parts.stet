@@ -1,7 +1,7 @@
 // Cuts a week or a month into parts, so that an outage or an unfinished end doesn't lose all of it.
 import ./coverage { Coverage }
 import ./customers { Customer }
-import ./periods { Period, Unit }
+import ./periods { Period, Run, Unit }
 
 // A part's position in its week or month.
 pub type Part = Int where 0 <= it <= 6
@@ -17,11 +17,11 @@ table part_length(unit: Unit) -> Int {
   :month => 7
 }
 
-pub fn days_of(part: Part, unit: Unit, period: Period) -> Period {
+pub fn days_of(part: Part, unit: Unit, period: Period) -> Run {
   claim every day: Int { result.has(day) == is_in_part(day, part, unit, period) }
 
-  first = period.first + part * part_length(unit)
-  Period { label: period.label, first, last: first + part_length(unit) - 1 }
+  first = period.days.first + part * part_length(unit)
+  Run { first, last: first + part_length(unit) - 1 }
 }
 
 // Returns the parts in which every member was tracked on every day, in order.
@@ -41,8 +41,8 @@ pub fn usable(members: [Customer], unit: Unit, period: Period, coverage: Coverag
 
 pub spec fn is_in_part(day: Int, part: Int, unit: Unit, period: Period) -> Bool {
   match unit {
-    :week => day - period.first == part
-    :month => 7 * part <= day - period.first < 7 * part + 7
+    :week => day - period.days.first == part
+    :month => 7 * part <= day - period.days.first < 7 * part + 7
   }
 }
 

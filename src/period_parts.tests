@@ -1,9 +1,10 @@
 import ./coverage { Outage }
-import ./helpers { customer, day, month, outage }
+import ./helpers { customer, day, days, month, outage }
 
 fn usable_in_march(through: Str, outages: [Outage] = []) -> List<Part> {
   members = [customer("ads", "2024-02-05"), customer("search", "2024-02-06")]
-  usable(members, :month, month("2024-03"), Coverage(day(through), outages))
+  march = Period { label: "2024-03", days: month("2024-03") }
+  usable(members, :month, march, Coverage(day(through), outages))
 }
 
 test "a part isn't usable until its last day is complete" {
@@ -25,7 +26,7 @@ test "one source's outage loses a part if any member is from that source" {
 }
 
 test "a week's parts are its days" {
-  week = Period { label: "2020-W53", first: day("2020-12-28"), last: day("2021-01-03") }
+  week = Period { label: "2020-W53", days: days("2020-12-28", "2021-01-03") }
   coverage = Coverage(day("2021-01-02"), [outage("2020-12-29", "2020-12-31")])
   expect usable([customer("ads", "2020-12-22")], :week, week, coverage) == [0, 4, 5]
 }

@@ -5,10 +5,14 @@ pub type Day = Int where -719_162 <= it <= 2_932_896
 
 pub type Unit = week | month
 
-// Both ends are included. `last` isn't a Day, because the last week of 9999 ends in the next year.
-pub data Period { label: Text, first: Day, last: Int } where first <= last
+// Any run of days, with both ends included. `last` isn't a Day, because the last week of 9999 ends
+// in the next year.
+pub data Run { first: Day, last: Int } where first <= last
 
-pub fn Period.has(self, day: Int) -> Bool { @first <= day <= @last }
+pub fn Run.has(self, day: Int) -> Bool { @first <= day <= @last }
+
+// A whole week or month, which only Python forms. Code that doesn't need the label takes a Run.
+pub data Period { label: Text, days: Run }
 
 pub port Calendar {
   // Lists the periods in order, from the one that has `first` to the one that has `last`.

@@ -1,8 +1,8 @@
 // Finds the runs of days on which tracking may have been down, though no outage is listed.
 import ./coverage { Coverage, Outage }
 import ./customers { Customer }
-import ./day_set { Run, covers }
-import ./periods { Day }
+import ./day_set { covers }
+import ./periods { Day, Run }
 
 part proofs/silences
 

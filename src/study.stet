@@ -54,7 +54,7 @@ pub fn Study.label_of(self, cohort: Cohort) -> Str { @timeline.periods[cohort.st
 pub fn Study.period_at(self, cohort: Cohort, age: Age) -> Period? {
   // It's the period `age` places after the group's own, and none that has begun is passed over.
   claim if result is some(period) {
-    @timeline.periods.get(cohort.start + age) == period and period.first <= @coverage.through
+    @timeline.periods.get(cohort.start + age) == period and period.days.first <= @coverage.through
   }
 
   claim if @timeline.position_of(@coverage.through) is some(newest) {
@@ -62,7 +62,7 @@ pub fn Study.period_at(self, cohort: Cohort, age: Age) -> Period? {
   }
 
   period = try @timeline.periods[cohort.start..].get(age)
-  if @coverage.has_begun(period) { period } else { none }
+  if @coverage.has_begun(period.days) { period } else { none }
 }
 
 // Returns the customers who had signed up by the end of this day.

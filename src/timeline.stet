@@ -9,16 +9,16 @@ pub type Timeline { pub readonly periods: List<Period> }
 
 spec fn are_in_order(periods: [Period]) -> Bool {
   every later in 0..periods.size {
-    every earlier in 0..later { periods[earlier].last < periods[later].first }
+    every earlier in 0..later { periods[earlier].days.last < periods[later].days.first }
   }
 }
 
 spec fn have_no_gaps(periods: [Period]) -> Bool {
-  every at in 1..periods.size { periods[at - 1].last + 1 == periods[at].first }
+  every at in 1..periods.size { periods[at - 1].days.last + 1 == periods[at].days.first }
 }
 
 pub spec fn Timeline.spans(self, day: Int) -> Bool {
-  @periods.size > 0 and @periods[0].first <= day <= @periods[@periods.size - 1].last
+  @periods.size > 0 and @periods[0].days.first <= day <= @periods[@periods.size - 1].days.last
 }
 
 // Python's periods overlap, have a gap, or don't reach the days that were asked for.
@@ -29,7 +29,8 @@ pub fn Timeline.between(unit: Unit, first: Day, last: Day) -> Timeline {
   claim if succeeds { result.spans(first) and result.spans(last) }
 
   periods = Calendar.periods_between(unit, first, last)
-  has_both_ends = periods.first()?.has(first) == true and periods.last()?.has(last) == true
+  has_both_ends =
+    periods.first()?.days.has(first) == true and periods.last()?.days.has(last) == true
   if not has_both_ends or not is_unbroken(periods) { fail BrokenCalendar {} }
   Timeline { periods }
 }
@@ -39,7 +40,7 @@ fn is_unbroken(periods: [Period]) -> Bool {
   claim if result { are_in_order(periods) }
 
   for at, period in periods {
-    if at > 0 and periods[at - 1].last != period.first - 1 { return false }
+    if at > 0 and periods[at - 1].days.last != period.days.first - 1 { return false }
   }
 
   true
@@ -49,8 +50,8 @@ fn is_unbroken(periods: [Period]) -> Bool {
 pub fn Timeline.position_of(self, day: Day) -> Int? {
   claim (result is not none) == @spans(day)
   claim if result is some(at) { 0 <= at < @periods.size }
-  claim every at, period in @periods { period.has(day) == (result == at) }
+  claim every at, period in @periods { period.days.has(day) == (result == at) }
 
-  at = @periods.partition_point(period => period.last < day)
-  if at < @periods.size and @periods[at].has(day) { at } else { none }
+  at = @periods.partition_point(period => period.days.last < day)
+  if at < @periods.size and @periods[at].days.has(day) { at } else { none }
 }

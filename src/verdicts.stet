@@ -4,7 +4,7 @@ import ./cohorts { Cohort }
 import ./comparisons { Comparison }
 import ./mix { shows_no_new_behavior }
 import ./period_parts { Part, is_in_part, is_usable }
-import ./periods { Period, Unit }
+import ./periods { Period, Run, Unit }
 import ./study { Age, Study }
 
 part proofs/verdicts
@@ -114,7 +114,7 @@ pub spec fn Row.is_for(self, at: Int, study: Study, age: Age) -> Bool {
 // A row with no figures names its group, and is open just if the first part isn't over.
 spec fn Row.explains(self, cohort: Cohort, period: Period, study: Study) -> Bool {
   name = study.timeline.periods.get(cohort.start)?.label
-  first_part_ends = period.first + if study.unit == :week { 0 } else { 6 }
+  first_part_ends = period.days.first + if study.unit == :week { 0 } else { 6 }
   match self {
     :open(label) => name == label and first_part_ends > study.coverage.through
     :outage(label) => name == label and first_part_ends <= study.coverage.through
@@ -154,8 +154,8 @@ spec fn Finding.rests_on(
   study.timeline.periods.get(earlier.start)?.label == @comparison.earlier
     and study.timeline.periods.get(later.start)?.label == @comparison.later
     and @judgment.fits(@comparison.split.behavior, @comparison.sources)
-    and any days_before: List<Period> {
-      any days_after: List<Period> {
+    and any days_before: List<Run> {
+      any days_after: List<Run> {
         are_days_of(days_before, @parts, study.unit, before)
           and are_days_of(days_after, @parts, study.unit, after)
           and @comparison.counts_everybody(
@@ -165,7 +165,7 @@ spec fn Finding.rests_on(
     }
 }
 
-spec fn are_days_of(days: [Period], parts: [Part], unit: Unit, period: Period) -> Bool {
+spec fn are_days_of(days: [Run], parts: [Part], unit: Unit, period: Period) -> Bool {
   days.size == parts.size and every at, part in parts {
     every day: Int { days[at].has(day) == is_in_part(day, part, unit, period) }
   }

@@ -91,13 +91,14 @@ pub fn silent_periods(study: Study) -> LogLine? {
 // Whether earlier customers are counted in this period, though nobody has a record in it.
 fn is_silent(study: Study, period: Period) -> Bool {
   // This spares a pass over everybody for each period up to a sign-up in the far future.
-  if not study.coverage.has_finished(period) { return false }
+  if not study.coverage.has_finished(period.days) { return false }
 
-  earlier = study.joined_by(period.first - 1)
-  tracking = study.coverage.during(period)
+  earlier = study.joined_by(period.days.first - 1)
+  tracking = study.coverage.during(period.days)
   earlier.any(customer => tracking.observes(customer.source))
-    and not study.joined_by(period.last)
-      .any(customer => customer.has_visits_between(period.first, period.last, min_visits: 1))
+    and not study.joined_by(period.days.last).any(
+      customer => customer.has_visits_between(period.days.first, period.days.last, min_visits: 1)
+    )
 }
 
 pub fn silent_groups(study: Study) -> LogLine? {
@@ -117,7 +118,9 @@ fn is_silent_group(study: Study, cohort: Cohort) -> Bool {
       })
       and study.timeline.periods.get(cohort.start + 1) is some(period)
       and any member in cohort.members {
-        any day in period.first..=period.last { study.coverage.tracks(day, member.source) }
+        any day in period.days.first..=period.days.last {
+          study.coverage.tracks(day, member.source)
+        }
       })
 
   next = study.period_at(cohort, age: 1) else return false
@@ -126,5 +129,8 @@ fn is_silent_group(study: Study, cohort: Cohort) -> Bool {
     and not cohort.members.any(
       member => member.has_visits_between(member.signed_up + 1, through, min_visits: 1)
     )
-    and study.coverage.tracks_any(next, Set.of(cohort.members.map(member => member.source)).keys())
+    and study.coverage.tracks_any(
+      next.days,
+      Set.of(cohort.members.map(member => member.source)).keys(),
+    )
 }

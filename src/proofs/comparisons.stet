@@ -25,7 +25,7 @@ spec fn is_entry_of(
   min_visits: MinVisits,
 ) -> Bool {
   has_source(cohort, source)
-    and (retention.observed > 0) == coverage.observes(period, source)
+    and (retention.observed > 0) == coverage.observes(period.days, source)
     and (retention.observed == 0 or is_retention_of(retention, source, cohort, period, min_visits))
 }
 
@@ -39,9 +39,11 @@ proof fn one_source(
   min_visits: MinVisits,
 ) {
   require members.size > 0, members == cohort.members.filter(member => member.source == source)
-  require retention.observed == members.count(member => coverage.observes(period, member.source))
+  require retention.observed
+    == members.count(member => coverage.observes(period.days, member.source))
   require retention.active == members.count(
-    member => coverage.observes(period, member.source) and member.is_active_in(period, min_visits)
+    member => coverage.observes(period.days, member.source)
+      and member.is_active_in(period.days, min_visits)
   )
   claim is_entry_of(retention, source, cohort, period, coverage, min_visits)
 
@@ -92,7 +94,7 @@ proof fn fairness(
   prove comparison.compares(study.cohorts[earlier_at], study.cohorts[later_at], study, age)
 }
 
-spec fn Snapshot.counts(self, cohort: Cohort, days: [Period], min_visits: MinVisits) -> Bool {
+spec fn Snapshot.counts(self, cohort: Cohort, days: [Run], min_visits: MinVisits) -> Bool {
   every source: Text {
     @by_source.has(source) == has_source(cohort, source)
       and not @hides(source)
@@ -104,10 +106,10 @@ proof fn nobody_is_left_out(
   found: Comparison,
   first: Snapshot,
   earlier: Cohort,
-  before: [Period],
+  before: [Run],
   second: Snapshot,
   later: Cohort,
-  after: [Period],
+  after: [Run],
   min_visits: MinVisits,
 ) {
   require first.counts(earlier, before, min_visits), second.counts(later, after, min_visits)
@@ -124,7 +126,7 @@ proof fn whole_group(
   sources: [SourceChange],
   side: fn(SourceChange) -> Retention,
   cohort: Cohort,
-  days: [Period],
+  days: [Run],
   min_visits: MinVisits,
 ) {
   require sources.all_distinct(change => change.source)
@@ -148,7 +150,7 @@ proof fn sources_add_up(
   sources: [SourceChange],
   side: fn(SourceChange) -> Retention,
   members: [Customer],
-  days: [Period],
+  days: [Run],
   min_visits: MinVisits,
 ) {
   require sources.all_distinct(change => change.source)

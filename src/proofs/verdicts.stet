@@ -3,7 +3,7 @@ part of verdicts
 
 spec fn Window.is_of(self, cohort: Cohort, study: Study, age: Age) -> Bool {
   study.timeline.periods.get(cohort.start + age) == @period
-    and @period.first <= study.coverage.through
+    and @period.days.first <= study.coverage.through
     and every part: Part { @usable.has(part) == can_use(cohort, part, study, age) }
 }
 
