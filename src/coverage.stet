@@ -2,8 +2,8 @@
 import ./day_set { DaySet, covers }
 import ./periods { Day, Run }
 
-// Tracking was down on these days, both included. With no source, it was down for everybody.
-pub data Outage { first: Day, last: Day, source: Text? = none } where first <= last
+// Tracking was down on these days. With no source, it was down for everybody.
+pub data Outage { days: Run, source: Text? = none }
 
 // `through` is the last day whose activity is complete. There may be a great many outages, so their
 // days are also kept in sets.
@@ -24,9 +24,7 @@ pub type Coverage {
   }
 
 spec fn lists(outages: [Outage], day: Int, source: Text?) -> Bool {
-  any outage in outages {
-    outage.first <= day <= outage.last and outage.source == source
-  }
+  any outage in outages { outage.days.has(day) and outage.source == source }
 }
 
 pub fn Coverage.new(through: Day, outages: [Outage] = []) -> Coverage {
@@ -53,10 +51,10 @@ pub fn Coverage.new(through: Day, outages: [Outage] = []) -> Coverage {
 
 fn runs_of(outages: [Outage]) -> List<Run> {
   claim every day: Int {
-    covers(result, day) == any outage in outages { outage.first <= day <= outage.last }
+    covers(result, day) == any outage in outages { outage.days.has(day) }
   }
 
-  outages.map(outage => Run { first: outage.first, last: outage.last })
+  outages.map(outage => outage.days)
 }
 
 pub fn Coverage.has_begun(self, days: Run) -> Bool { days.first <= @through }
@@ -66,7 +64,7 @@ pub fn Coverage.has_finished(self, days: Run) -> Bool { days.last <= @through }
 // Whether the customers from this source were tracked on this day.
 pub spec fn Coverage.tracks(self, day: Int, source: Str) -> Bool {
   day <= @through and every outage in @outages {
-    if outage.first <= day <= outage.last { outage.source is some(other) and other != source }
+    if outage.days.has(day) { outage.source is some(other) and other != source }
   }
 }
 
@@ -124,7 +122,6 @@ pub fn Coverage.listed_for(self, source: Text?) -> List<Run> {
 
 pub spec fn Coverage.is_listed(self, day: Int, source: Text?) -> Bool {
   any outage in @outages {
-    outage.first <= day <= outage.last
-      and (source is none or outage.source is none or outage.source == source)
+    outage.days.has(day) and (source is none or outage.source is none or outage.source == source)
   }
 }

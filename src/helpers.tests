@@ -19,7 +19,7 @@ pub fn month(label: Str) -> Run {
 }
 
 pub fn outage(first: Str, last: Str, source: Text? = none) -> Outage {
-  Outage { first: day(first), last: day(last), source }
+  Outage { days: days(first, last), source }
 }
 
 pub fn account(source: Str, signed_up: Str, active: [Str] = []) -> Account {

@@ -5,7 +5,7 @@ import time
 import unicode
 import ./coverage { Outage }
 import ./customers { Roster, Visit }
-import ./periods { Day }
+import ./periods { Day, Run }
 
 const seconds_per_day = 86_400
 
@@ -58,7 +58,7 @@ pub fn read_outages(path: Path, roster: Roster) -> List<Outage> {
     }
 
     if source is some(name) and not sources.has(name) { fail Problem.unknown_source(name) }
-    outages.push(Outage { first, last, source })
+    outages.push(Outage { days: Run { first, last }, source })
   })
 
   outages

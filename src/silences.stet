@@ -38,16 +38,17 @@ pub fn possible_outages(customers: [Customer], coverage: Coverage) -> List<Outag
     found.append(added)
   }
 
-  found.sorted_by(outage => (outage.first - outage.last, outage.first, outage.source else ""))
+  found.sorted_by(
+    outage => (outage.days.first - outage.days.last, outage.days.first, outage.source else "")
+  )
 }
 
 fn as_outages(runs: [Run], source: Text?) -> List<Outage> {
   claim every outage: Outage {
-    result.has(outage)
-      == (outage.source == source and runs.has(Run { first: outage.first, last: outage.last }))
+    result.has(outage) == (outage.source == source and runs.has(outage.days))
   }
 
-  runs.map(run => Outage { first: run.first, last: run.last, source })
+  runs.map(days => Outage { days, source })
 }
 
 // `members` are the customers from `source`, or everybody if that's none.
@@ -131,11 +132,10 @@ fn gaps_in(covered: [Run], start: Day, last: Day) -> List<Run> {
 }
 
 pub spec fn is_possible(outage: Outage, customers: [Customer], coverage: Coverage) -> Bool {
-  run = Run { first: outage.first, last: outage.last }
-  is_everybodys = is_suspect(run, customers, none, coverage)
+  is_everybodys = is_suspect(outage.days, customers, none, coverage)
   source = outage.source else return is_everybodys
   members = customers.filter(customer => customer.source == source)
-  is_suspect(run, members, source, coverage) and not is_everybodys
+  is_suspect(outage.days, members, source, coverage) and not is_everybodys
 }
 
 // It's a whole run of silent days, within two days of a count of 20 or more.

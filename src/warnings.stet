@@ -76,8 +76,8 @@ pub fn possible_outages(customers: [Customer], coverage: Coverage) -> List<LogLi
 }
 
 fn possible_outage(outage: Outage) -> LogLine {
-  first = time.Date.from_day_number(outage.first)
-  last = time.Date.from_day_number(outage.last)
+  first = time.Date.from_day_number(outage.days.first)
+  last = time.Date.from_day_number(outage.days.last)
   affected: LogLine = if outage.source is some(name) { "the source {name}" } else { "everybody" }
   "possible outage from {first} to {last} for {affected}"
 }
