@@ -1,5 +1,3 @@
-import ./periods { Day }
-
 fn run(first: Day, last: Day) -> Run { Run { first, last } }
 
 test "runs that overlap or touch are joined, in any order" {
@@ -12,4 +10,11 @@ test "a run overlaps it by either end, or by the days between" {
   expect days.overlaps(each(run(1, 3), run(4, 7), run(5, 9)))
   expect not days.overlaps(each(run(1, 2), run(5, 7), run(9, 99)))
   expect not DaySet([]).overlaps(run(1, 9))
+}
+
+test "its gaps are cut off at the two ends that are given" {
+  days = DaySet([run(1, 1), run(3, 4), run(8, 8), run(20, 30)])
+  expect days.gaps(start: 3, last: 10) == [run(5, 7), run(9, 10)]
+  expect days.gaps(start: 20, last: 30) == []
+  expect DaySet([]).gaps(start: 3, last: 10) == [run(4, 10)]
 }

@@ -1,10 +1,8 @@
 // Finds the runs of days on which tracking may have been down, though no outage is listed.
 import ./coverage { Coverage, Outage }
 import ./customers { Customer }
-import ./day_set { covers }
+import ./day_set { DaySet, covers, is_free }
 import ./periods { Day, Run }
-
-part proofs/silences
 
 // Silence stands out only near a day on which this many customers were active.
 const busy_count = 20
@@ -64,17 +62,17 @@ fn suspect_runs(members: [Customer], source: Text?, coverage: Coverage) -> List<
 
   first_sign_up = members.map(member => member.signed_up).min() else return []
   active = counts.keys().map(day => Run { first: day, last: day })
-  listed = coverage.listed_for(source)
   prove every day: Int {
     covers(active, day) == (count_on(day, members, coverage.through) > 0)
   }
 
+  accounted_for = DaySet(active + coverage.listed_for(source))
   prove every day: Int {
-    is_free(day, active + listed, first_sign_up, coverage.through)
+    is_free(day, accounted_for.runs, first_sign_up, coverage.through)
       == is_silent(day, members, source, coverage)
   }
 
-  gaps_in(active + listed, first_sign_up, coverage.through).filter(run => {
+  accounted_for.gaps(first_sign_up, coverage.through).filter(run => {
     [run.first - 2, run.first - 1, run.last + 1, run.last + 2].any(
       day => (counts.get(day) else 0) >= busy_count
     )
@@ -104,31 +102,6 @@ fn daily_counts(members: [Customer], through: Day) -> Map<Int, Int> {
   }
 
   counts
-}
-
-// Returns the whole runs of days after `start`, up to `last`, that nothing covers. It doesn't go a
-// day at a time, since a placeholder sign-up can put `start` two thousand years back.
-fn gaps_in(covered: [Run], start: Day, last: Day) -> List<Run> {
-  claim every run: Run { result.has(run) == is_gap(run, covered, start, last) }
-
-  var gaps = List<Run>(), next = start + 1
-  in_order = covered.sorted_by(run => run.first)
-  for at, run in in_order {
-    invariant next > start and not is_free(next - 1, covered, start, last)
-    invariant every other in in_order[..at] { other.last < next }
-    invariant every gap: Run {
-      gaps.has(gap) == (gap.first < next and is_gap(gap, covered, start, last))
-    }
-
-    if run.first > last { break }
-    prove every day in next..run.first { is_free(day, covered, start, last) }
-    proof only_gap(next, run.first - 1, covered, start, last)
-    if next < run.first { gaps.push(Run { first: next, last: run.first - 1 }) }
-    next = max(next, run.last + 1)
-  }
-
-  if next <= last { gaps.push(Run { first: next, last }) }
-  gaps
 }
 
 pub spec fn is_possible(outage: Outage, customers: [Customer], coverage: Coverage) -> Bool {
