@@ -50,6 +50,11 @@ pub spec fn is_group_of(cohort: Cohort, customers: [Customer], timeline: Timelin
 // Of the customers who were fully observed in a period, how many were active.
 pub data Retention { active: Size = 0, observed: Size = 0 } where active <= observed
 
+// Counts one more customer.
+fn Retention.add(edit self, is_active: Bool) {
+  self = Retention { active: @active + Int(is_active), observed: @observed + 1 }
+}
+
 pub fn retention(
   members: [Customer],
   days: Run,
@@ -66,17 +71,64 @@ pub fn retention(
     == members.count(member => is_known_absent(member, days, coverage, min_visits))
 
   tracking = coverage.during(days)
-  var active = 0, observed = 0
+  var counted = Retention {}
   for at, member in members {
-    invariant observed - active
+    invariant counted.observed - counted.active
       == members[..at].count(other => is_known_absent(other, days, coverage, min_visits))
 
-    if not tracking.observes(member.source) { continue }
-    observed += 1
-    if member.is_active_in(days, min_visits) { active += 1 }
+    if tracking.observes(member.source) { counted.add(member.is_active_in(days, min_visits)) }
   }
 
-  Retention { active, observed }
+  counted
+}
+
+// Has an entry for each source that has members. It counts them whether they were tracked or not,
+// so the caller has to leave out any source that wasn't.
+pub fn retention_by_source(
+  members: [Customer],
+  days: [Run],
+  min_visits: MinVisits,
+) -> Map<Text, Retention> {
+  claim are_counts_of(result, members, days, min_visits)
+
+  var by_source = Map<Text, Retention>()
+  for at, member in members {
+    invariant are_counts_of(by_source, members[..at], days, min_visits)
+
+    by_source.get_or_insert(member.source, Retention {}).add(member.is_active_on(days, min_visits))
+  }
+
+  by_source
+}
+
+pub spec fn are_counts_of(
+  by_source: Map<Text, Retention>,
+  members: [Customer],
+  days: [Run],
+  min_visits: MinVisits,
+) -> Bool {
+  every source: Text {
+    by_source.has(source) == members.any(member => member.source == source)
+      and is_count_of(by_source.get(source) else Retention {}, source, members, days, min_visits)
+  }
+}
+
+// It counts each of the members from this source, once.
+pub spec fn is_count_of(
+  counted: Retention,
+  source: Str,
+  members: [Customer],
+  days: [Run],
+  min_visits: MinVisits,
+) -> Bool {
+  counted.observed == members.count(member => member.source == source)
+    and counted.active
+      == members.count(member => member.source == source and is_active_on(member, days, min_visits))
+}
+
+pub spec fn is_active_on(member: Customer, days: [Run], min_visits: MinVisits) -> Bool {
+  days.any(run => run.has(member.signed_up))
+    or member.visits.count(visit => days.any(run => run.has(visit.day))) >= min_visits
 }
 
 // Each of these days is over and was tracked, and the customer made too few visits on them.

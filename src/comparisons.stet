@@ -1,6 +1,6 @@
 // Pairs each starting group with an earlier one, and compares them at the same age.
-import ./cohorts { Cohort, Retention }
-import ./coverage { Coverage }
+import ./cohorts { Cohort, Retention, are_counts_of, is_active_on, is_count_of }
+import ./coverage { Coverage, Tracking }
 import ./customers { Customer, MinVisits }
 import ./mix { SourceChange, Split, size_after, size_before }
 import ./periods { Period, Run }
@@ -18,66 +18,25 @@ pub data Comparison {
 
 pub fn Comparison.is_partial(self) -> Bool { not @hidden.is_empty() }
 
-// One group's retention at one age. It has an entry for each source that has members.
-data Snapshot { label: Text, by_source: Map<Text, Retention> }
+// One group's retention on some days. An outage hid its members from the `hidden` sources, so their
+// counts mustn't be used.
+data Snapshot { label: Text, by_source: Map<Text, Retention>, hidden: Set<Text> }
 
-fn Snapshot.new(study: Study, cohort: Cohort, period: Period) -> Snapshot {
+fn Snapshot.new(study: Study, cohort: Cohort, days: [Run], tracking: Tracking) -> Snapshot {
   claim result.label == study.label_of(cohort)
-    and result.shows(cohort, period, study.coverage, study.min_visits)
-
-  tracking = study.coverage.during(period.days)
-  groups = cohort.members.group_by(member => member.source)
-  var by_source = Map<Text, Retention>()
-  for source, members in groups {
-    invariant every other: Text {
-      by_source.has(other) == (groups.has(other) and not _rest.has(other))
-    }
-
-    invariant every other, retention in by_source {
-      is_entry_of(retention, other, cohort, period, study.coverage, study.min_visits)
-    }
-
-    retention = if tracking.observes(source) {
-      active = members.count(member => member.is_active_in(period.days, study.min_visits))
-      Retention { active, observed: members.size }
-    } else {
-      Retention {}
-    }
-
-    proof one_source(retention, members, source, cohort, period, study.coverage, study.min_visits)
-    by_source[source] = retention
+    and are_counts_of(result.by_source, cohort.members, days, study.min_visits)
+  claim every source: Text {
+    result.hidden.has(source) == (has_source(cohort, source) and not tracking.observes(source))
   }
 
-  Snapshot { label: study.label_of(cohort), by_source }
+  by_source = cohorts.retention_by_source(cohort.members, days, study.min_visits)
+  hidden = Set.of(by_source.keys().filter(source => not tracking.observes(source)))
+  Snapshot { label: study.label_of(cohort), by_source, hidden }
 }
 
-// Counts every member, so the caller has to choose days on which they were all tracked.
-fn Snapshot.on_days(study: Study, cohort: Cohort, days: [Run]) -> Snapshot {
-  claim result.label == study.label_of(cohort) and result.counts(cohort, days, study.min_visits)
+fn Snapshot.hides(self, source: Str) -> Bool { @hidden.has(source) }
 
-  var by_source = Map<Text, Retention>()
-  for at, member in cohort.members {
-    invariant every source: Text {
-      by_source.has(source) == cohort.members[..at].any(other => other.source == source)
-        and is_count_of(
-          by_source.get(source) else Retention {},
-          source,
-          cohort.members[..at],
-          days,
-          study.min_visits,
-        )
-    }
-
-    is_active = member.is_active_on(days, study.min_visits)
-    edit counted = by_source.get_or_insert(member.source, Retention {})
-    counted = Retention { active: counted.active + Int(is_active), observed: counted.observed + 1 }
-  }
-
-  Snapshot { label: study.label_of(cohort), by_source }
-}
-
-fn Snapshot.hides(self, source: Str) -> Bool { @by_source.get(source)?.observed == 0 }
-
+// A source that isn't in the group has 0 active out of 0.
 fn Snapshot.retention_of(self, source: Str) -> Retention {
   @by_source.get(source) else Retention {}
 }
@@ -94,10 +53,10 @@ pub fn at_age(study: Study, age: Age) -> List<Comparison> {
     }
 
     period = study.period_at(cohort, age) else break
-    later = Snapshot(study, cohort, period)
+    later = Snapshot(study, cohort, [period.days], study.coverage.during(period.days))
 
     // Without this test, each group under a long outage would search all of those before it.
-    if later.by_source.any((_, retention) => retention.observed > 0) {
+    if later.by_source.any((source, _) => not later.hides(source)) {
       for index, earlier in reverse snapshots {
         comparison = compare(earlier, later) else continue
         proof fairness(comparison, earlier, later, index, at, study, age)
@@ -113,6 +72,7 @@ pub fn at_age(study: Study, age: Age) -> List<Comparison> {
 }
 
 // Compares two whole groups, by who was active on any of the days that are given for their group.
+// The caller has to choose days on which every member was tracked.
 pub fn on_days(
   study: Study,
   earlier: Cohort,
@@ -124,8 +84,9 @@ pub fn on_days(
   claim result.earlier == study.label_of(earlier) and result.later == study.label_of(later)
   claim result.counts_everybody(earlier, before, later, after, study.min_visits)
 
-  first = Snapshot.on_days(study, earlier, before)
-  second = Snapshot.on_days(study, later, after)
+  everybody = Tracking.all_but(Set())
+  first = Snapshot(study, earlier, before, everybody)
+  second = Snapshot(study, later, after, everybody)
   found = compare(first, second) else panic("both groups have members, and none is hidden")
   proof nobody_is_left_out(found, first, earlier, before, second, later, after, study.min_visits)
   found
@@ -192,8 +153,8 @@ spec fn Comparison.compares(self, earlier: Cohort, later: Cohort, study: Study, 
     and mix.split(@sources) == @split
     and @sources.all_distinct(change => change.source)
     and (every change in @sources {
-      is_retention_of(change.before, change.source, earlier, before, study.min_visits)
-        and is_retention_of(change.after, change.source, later, after, study.min_visits)
+      is_count_of(change.before, change.source, earlier.members, [before.days], study.min_visits)
+        and is_count_of(change.after, change.source, later.members, [after.days], study.min_visits)
     })
     and (every source: Text {
       @hidden.has(source)
@@ -215,20 +176,6 @@ spec fn has_source(cohort: Cohort, source: Str) -> Bool {
 // The group has members from this source, and they weren't tracked for the whole of the period.
 spec fn is_hidden(source: Str, cohort: Cohort, period: Period, coverage: Coverage) -> Bool {
   has_source(cohort, source) and not coverage.observes(period.days, source)
-}
-
-// It counts each of the group's members from this source, once.
-spec fn is_retention_of(
-  retention: Retention,
-  source: Str,
-  cohort: Cohort,
-  period: Period,
-  min_visits: MinVisits,
-) -> Bool {
-  retention.observed == cohort.members.count(member => member.source == source)
-    and retention.active == cohort.members.count(
-      member => member.source == source and member.is_active_in(period.days, min_visits)
-    )
 }
 
 // No source is left out, and each member counts once, both in their source and in the totals.
@@ -257,21 +204,4 @@ pub spec fn Comparison.counts_everybody(
       == earlier.members.count(member => is_active_on(member, before, min_visits))
     and @sources.sum(each => each.after.active)
       == later.members.count(member => is_active_on(member, after, min_visits))
-}
-
-spec fn is_count_of(
-  counted: Retention,
-  source: Str,
-  members: [Customer],
-  days: [Run],
-  min_visits: MinVisits,
-) -> Bool {
-  counted.observed == members.count(member => member.source == source)
-    and counted.active
-      == members.count(member => member.source == source and is_active_on(member, days, min_visits))
-}
-
-spec fn is_active_on(member: Customer, days: [Run], min_visits: MinVisits) -> Bool {
-  days.any(run => run.has(member.signed_up))
-    or member.visits.count(visit => days.any(run => run.has(visit.day))) >= min_visits
 }

@@ -1,59 +1,13 @@
 // How the claims of `at_age` and `on_days` follow from what each snapshot holds.
 part of comparisons
 
-spec fn Snapshot.shows(
-  self,
-  cohort: Cohort,
-  period: Period,
-  coverage: Coverage,
-  min_visits: MinVisits,
-) -> Bool {
-  every source: Text {
-    @by_source.has(source) == has_source(cohort, source)
-      and @hides(source) == is_hidden(source, cohort, period, coverage)
-      and (@hides(source)
-        or is_retention_of(@retention_of(source), source, cohort, period, min_visits))
-  }
-}
-
-spec fn is_entry_of(
-  retention: Retention,
-  source: Str,
-  cohort: Cohort,
-  period: Period,
-  coverage: Coverage,
-  min_visits: MinVisits,
-) -> Bool {
-  has_source(cohort, source)
-    and (retention.observed > 0) == coverage.observes(period.days, source)
-    and (retention.observed == 0 or is_retention_of(retention, source, cohort, period, min_visits))
-}
-
-proof fn one_source(
-  retention: Retention,
-  members: [Customer],
-  source: Str,
-  cohort: Cohort,
-  period: Period,
-  coverage: Coverage,
-  min_visits: MinVisits,
-) {
-  require members.size > 0, members == cohort.members.filter(member => member.source == source)
-  require retention.observed
-    == members.count(member => coverage.observes(period.days, member.source))
-  require retention.active == members.count(
-    member => coverage.observes(period.days, member.source)
-      and member.is_active_in(period.days, min_visits)
-  )
-  claim is_entry_of(retention, source, cohort, period, coverage, min_visits)
-
-  prove members[0].source == source and cohort.members.has(members[0])
-}
-
 spec fn Snapshot.is_of(self, cohort: Cohort, study: Study, age: Age) -> Bool {
   study.timeline.periods.get(cohort.start)?.label == @label
     and study.timeline.periods.get(cohort.start + age) is some(period)
-    and @shows(cohort, period, study.coverage, study.min_visits)
+    and are_counts_of(@by_source, cohort.members, [period.days], study.min_visits)
+    and every source: Text {
+      @hides(source) == is_hidden(source, cohort, period, study.coverage)
+    }
 }
 
 spec fn Comparison.is_between(self, earlier: Snapshot, later: Snapshot) -> Bool {
@@ -66,7 +20,9 @@ spec fn Comparison.is_between(self, earlier: Snapshot, later: Snapshot) -> Bool 
         and change.after == later.retention_of(change.source)
     })
     and (every source: Text {
-      @hidden.has(source) == (earlier.hides(source) or later.hides(source))
+      @hidden.has(source)
+        == ((earlier.by_source.has(source) or later.by_source.has(source))
+          and (earlier.hides(source) or later.hides(source)))
     })
     and every source: Text {
       @sources.any(change => change.source == source)
@@ -94,14 +50,6 @@ proof fn fairness(
   prove comparison.compares(study.cohorts[earlier_at], study.cohorts[later_at], study, age)
 }
 
-spec fn Snapshot.counts(self, cohort: Cohort, days: [Run], min_visits: MinVisits) -> Bool {
-  every source: Text {
-    @by_source.has(source) == has_source(cohort, source)
-      and not @hides(source)
-      and is_count_of(@retention_of(source), source, cohort.members, days, min_visits)
-  }
-}
-
 proof fn nobody_is_left_out(
   found: Comparison,
   first: Snapshot,
@@ -112,7 +60,9 @@ proof fn nobody_is_left_out(
   after: [Run],
   min_visits: MinVisits,
 ) {
-  require first.counts(earlier, before, min_visits), second.counts(later, after, min_visits)
+  require are_counts_of(first.by_source, earlier.members, before, min_visits)
+  require are_counts_of(second.by_source, later.members, after, min_visits)
+  require every source: Text { not first.hides(source) and not second.hides(source) }
   require found.is_between(first, second)
   claim found.counts_everybody(earlier, before, later, after, min_visits)
 
