@@ -59,10 +59,10 @@ fn run(options: Options) {
 
   reading(options.activity, path => input.read_activity(path, edit roster))
 
-  warn(warnings.unknown_customers(roster))
+  warn(warnings.unknown_ids(roster))
   customers = roster.in_sign_up_order()
-  warn(warnings.early_end(customers, coverage))
-  warn(warnings.unfinished_day(customers, coverage.through))
+  warn(warnings.empty_last_day(customers, coverage.through))
+  warn(warnings.unfinished_last_day(customers, coverage.through))
   for warning in warnings.possible_outages(customers, coverage) { warn(warning) }
 
   var sections = List<Text>()
@@ -76,8 +76,8 @@ fn run(options: Options) {
       fail Failure { message: "Python's calendar gave periods that don't fit together" }
     }
 
-    warn(warnings.silent_periods(study))
-    warn(warnings.silent_groups(study))
+    warn(warnings.empty_periods(study))
+    warn(warnings.inactive_groups(study))
     if options.verdict {
       sections.push(report.verdict_tables(study, options.age))
     } else {

@@ -210,19 +210,19 @@ pub fn World.warnings(self, is_weekly: Bool) -> Text {
     lines.push("possible outages not shown: {possible.size - 10}")
   }
 
-  silent = spans(is_weekly).filter(span => @is_silent(span))
-  if silent.last() is some(latest) {
+  empty = spans(is_weekly).filter(span => @is_empty(span))
+  if empty.last() is some(latest) {
     units = if is_weekly { "weeks" } else { "months" }
     lines.push(
-      "{units} with no activity and no listed outage: {silent.size}, the latest being {latest.label}"
+      "{units} with no activity and no listed outage: {empty.size}, the latest being {latest.label}"
     )
   }
 
-  unseen = @groups(is_weekly, age: 1).filter(group => @is_unseen(group))
-  if unseen.last() is some(latest) {
+  inactive = @groups(is_weekly, age: 1).filter(group => @is_inactive(group))
+  if inactive.last() is some(latest) {
     kind = if is_weekly { "weekly" } else { "monthly" }
     lines.push(
-      "{kind} groups with no activity after sign-up: {unseen.size}, the latest being {latest.label}"
+      "{kind} groups with no activity after sign-up: {inactive.size}, the latest being {latest.label}"
     )
   }
 
@@ -240,7 +240,7 @@ fn World.unfinished_hour(self) -> Hour? {
   if Set.of(later.map(visit => visit.name)).size >= 20 { latest } else { none }
 }
 
-fn World.is_silent(self, span: Span) -> Bool {
+fn World.is_empty(self, span: Span) -> Bool {
   has_visit = @visits.any(visit => {
     span.days.has(visit.day)
       and @first_sign_up(visit.name) is some(who)
@@ -250,7 +250,7 @@ fn World.is_silent(self, span: Span) -> Bool {
   not has_visit and @people().any(who => who.day < span.days[0] and @sees(who, span))
 }
 
-fn World.is_unseen(self, group: Group) -> Bool {
+fn World.is_inactive(self, group: Group) -> Bool {
   counted = @visits.filter(visit => date(visit.day) <= @through())
   group.members.size >= 30
     and group.members.all(who => not counted.any(row => row.name == who.name and row.day > who.day))
