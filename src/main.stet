@@ -5,7 +5,7 @@ import cli
 import io
 import time
 import ./coverage { Coverage, Outage }
-import ./customers { MinVisits }
+import ./customers { Customer, MinVisits }
 import ./input
 import ./periods { Day, Unit }
 import ./report
@@ -44,11 +44,10 @@ fn reading<T: Owned>(
   }
 }
 
-fn warn(warning: LogLine?) {
-  if warning is some(message) { Log.line("retention: warning: {message}") }
-}
+// What the files say.
+data Facts { customers: List<Customer>, coverage: Coverage, unknown_id_count: Size }
 
-fn run(options: Options) {
+fn read_files(options: Options) -> Facts {
   var roster = reading(options.sign_ups, path => input.read_sign_ups(path))
   var outages = List<Outage>()
   if options.outages is some(file) {
@@ -56,40 +55,50 @@ fn run(options: Options) {
   }
 
   coverage = Coverage(options.through.day_number(), outages)
-
   reading(options.activity, path => input.read_activity(path, edit roster))
+  unknown_id_count = roster.unknown_ids.size
+  Facts { customers: roster.in_sign_up_order(), coverage, unknown_id_count }
+}
 
-  warn(warnings.unknown_ids(roster))
-  customers = roster.in_sign_up_order()
-  warn(warnings.empty_last_day(customers, coverage.through))
-  warn(warnings.unfinished_last_day(customers, coverage.through))
-  for warning in warnings.possible_outages(customers, coverage) { warn(warning) }
+fn Options.units(self) -> List<Unit> {
+  if @unit is some(chosen) { [chosen] } else { Unit.all }
+}
 
-  var sections = List<Text>()
-  if options.min_visits > 1 {
-    sections.push("Active means at least {options.min_visits} visits.\n")
+fn tables(study: Study, options: Options) -> List<Text> {
+  if options.verdict { return [report.verdict_tables(study, options.age)] }
+
+  [
+    report.retention_table(study, options.periods),
+    report.movement_table(study),
+    report.change_tables(study, options.age),
+  ]
+}
+
+fn warn(messages: [LogLine]) {
+  for message in messages { Log.line("retention: warning: {message}") }
+}
+
+fn print(sections: [Text]) {
+  io.with_stdout(add => add(sections.join("\n"))) catch e {
+    fail Failure { message: "the output is incomplete: {e}" }
   }
+}
 
-  for unit in Unit.all {
-    if options.unit is some(chosen) and chosen != unit { continue }
+fn run(options: Options) {
+  Facts { customers, coverage, unknown_id_count } = read_files(options)
+  warn(warnings.about_files(customers, coverage, unknown_id_count))
+
+  var sections = report.preface(options.min_visits)
+  for unit in options.units() {
     study = Study(unit, customers, coverage, options.min_visits) catch _ {
       fail Failure { message: "Python's calendar gave periods that don't fit together" }
     }
 
-    warn(warnings.empty_periods(study))
-    warn(warnings.inactive_groups(study))
-    if options.verdict {
-      sections.push(report.verdict_tables(study, options.age))
-    } else {
-      sections.push(report.retention_table(study, options.periods))
-      sections.push(report.movement_table(study))
-      sections.push(report.change_tables(study, options.age))
-    }
+    warn(warnings.about_study(study))
+    sections.append(tables(study, options))
   }
 
-  io.with_stdout(add => add(sections.join("\n"))) catch e {
-    fail Failure { message: "the output is incomplete: {e}" }
-  }
+  print(sections)
 }
 
 fn main() -> u8 {

@@ -3,6 +3,7 @@ import unicode
 import ./chance { Verdict }
 import ./cohorts { Retention }
 import ./comparisons { Comparison }
+import ./customers { MinVisits }
 import ./figures { Figure }
 import ./mix { Split }
 import ./movement { Move }
@@ -13,6 +14,11 @@ import ./study { Age, Study }
 import ./verdicts { Row }
 
 const nothing_to_compare = "No two groups can be compared at that age."
+
+// Returns what goes before all of the tables, which is usually nothing.
+pub fn preface(min_visits: MinVisits) -> List<Text> {
+  if min_visits > 1 { ["Active means at least {min_visits} visits.\n"] } else { [] }
+}
 
 pub fn retention_table(study: Study, max_age: Age) -> Text {
   ages = shown_ages(study, max_age)
