@@ -44,7 +44,7 @@ fn margin_of(sources: [SourceChange]) -> Percent {
   (before, after) = mix.totals(sources)
   var variance = 0.0
   for change in sources {
-    if change.is_all_mix(before.observed, after.observed) { continue }
+    if change.is_barely_in_either(before.observed, after.observed) { continue }
 
     size_before = F64(change.before.observed)
     size_after = F64(change.after.observed)

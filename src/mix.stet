@@ -5,6 +5,7 @@
 //   mix      = the sum over sources of (change in share of the group) * (average retention)
 //
 // A source that's barely in one of the groups adds all of its effect to mix, and none to behavior.
+// One that isn't in a group at all is barely in it, by the same rule.
 import ./cohorts { Retention }
 import ./percent { Percent, is_nearest }
 
@@ -33,13 +34,11 @@ pub fn split(sources: [SourceChange]) -> Split? {
   claim (result is none) == (size_before(sources) == 0 or size_after(sources) == 0)
   claim if result is some(parts) { parts.behavior + parts.mix == parts.after - parts.before }
 
-  // A change of mix alone is never blamed on behavior, nor a change of behavior alone on the mix.
+  // A change of behavior alone is never blamed on the mix.
   claim if result is some(parts) and has_same_shares(sources) { parts.mix == 0 }
-  claim if result is some(parts) and sources.all(each => behaves_the_same(each)) {
-    parts.behavior == 0
-  }
 
-  // Nor is behavior blamed for what a handful of customers did, in a source that's barely there.
+  // Behavior is never blamed for a change of mix alone, nor for what a handful of customers did in
+  // a source that's barely there.
   claim if result is some(parts) and shows_no_new_behavior(sources) { parts.behavior == 0 }
 
   claim if result is some(parts) {
@@ -63,20 +62,20 @@ pub fn split(sources: [SourceChange]) -> Split? {
 
     share_before = fraction(change.before.observed, before.observed)
     share_after = fraction(change.after.observed, after.observed)
-    (rate_before, rate_after) = rates(change)
-    if change.is_all_mix(before.observed, after.observed) {
+    rate_before = fraction(change.before.active, change.before.observed)
+    rate_after = fraction(change.after.active, change.after.observed)
+    if change.is_barely_in_either(before.observed, after.observed) {
       mix += 2 * (share_after * rate_after - share_before * rate_before)
     } else {
+      proof same_rates(change.before, change.after)
       behavior += (rate_after - rate_before) * (share_before + share_after)
       mix += (share_after - share_before) * (rate_before + rate_after)
     }
   }
 
-  proof parts_add_up(
-    sources,
-    percent.of(before.active, before.observed),
-    percent.of(after.active, after.observed),
-  )
+  from = percent.of(before.active, before.observed)
+  to = percent.of(after.active, after.observed)
+  proof parts_add_up(sources, from, to)
 
   // Both sums can come to 0 for a tiny change that tips the rounding, so the shares are compared
   // exactly.
@@ -85,17 +84,12 @@ pub fn split(sources: [SourceChange]) -> Split? {
       == i128(each.after.observed) * before.observed
   )
   prove is_same_mix == has_same_shares(sources)
-  proof same_shares(
-    sources,
-    percent.of(before.active, before.observed),
-    percent.of(after.active, after.observed),
-  )
-  rounded(before, after, behavior, mix, is_same_mix)
+  proof same_shares(sources, from, to)
+  rounded(from, to, behavior, mix, is_same_mix)
 }
 
-// Whether the source is barely in one of the groups, whose sizes these are. So is one that isn't in
-// it at all.
-pub fn SourceChange.is_all_mix(self, before: Size, after: Size) -> Bool {
+// `before` and `after` are the sizes of the two groups.
+pub fn SourceChange.is_barely_in_either(self, before: Size, after: Size) -> Bool {
   require before > 0, after > 0
 
   is_barely_in(@before.observed, before, @after.observed, after)
@@ -158,7 +152,8 @@ pub spec fn shows_no_new_behavior(sources: [SourceChange]) -> Bool {
   every each in sources { behaves_the_same(each) or is_barely_in_either(each, sources) }
 }
 
-// It has under 30 customers in one group, and more than ten times the share in the other.
+// The spec of the method with this name: the source has under 30 customers in one group, and more
+// than ten times the share in the other.
 spec fn is_barely_in_either(change: SourceChange, sources: [SourceChange]) -> Bool {
   // These are its two shares, over a common denominator.
   before = change.before.observed * size_after(sources)
@@ -188,44 +183,17 @@ pub fn totals(sources: [SourceChange]) -> (Retention, Retention) {
   (before, after)
 }
 
-// The rate is 0 in a group that the source isn't in.
-fn rates(change: SourceChange) -> (Int, Int) {
-  claim result.0 == rate(change.before) and result.1 == rate(change.after)
-  claim if behaves_the_same(change) and change.before.observed > 0 and change.after.observed > 0 {
-    result.0 == result.1
-  }
-
-  SourceChange { before, after, .. } = change
-  if before.observed == 0 { return (0, fraction(after.active, after.observed)) }
-  if after.observed == 0 { return (fraction(before.active, before.observed), 0) }
-  proof equal_ratios(before.active * scale, before.observed, after.active * scale, after.observed)
-  (fraction(before.active, before.observed), fraction(after.active, after.observed))
-}
-
-proof fn equal_ratios(a: Int, b: Int, c: Int, d: Int) {
-  require a >= 0, b > 0, c >= 0, d > 0
-  claim if a * d == c * b { a / b == c / d }
-
-  prove (a * d) / (b * d) == a / b
-}
-
+// Nobody out of nobody is 0. That's a source's rate in a group that it isn't in, which is only ever
+// multiplied by its share of 0.
 fn fraction(part: Size, whole: Size) -> Int {
-  require part <= whole and whole > 0
+  require part <= whole
 
-  Int(i128(part) * scale / whole)
+  if whole == 0 { 0 } else { Int(i128(part) * scale / whole) }
 }
 
 // Rounds the smaller part and gives the rest to the larger, so that the printed figures add up and
 // a part that's zero stays zero.
-fn rounded(
-  before: Retention,
-  after: Retention,
-  behavior: Int,
-  mix: Int,
-  is_same_mix: Bool,
-) -> Split {
-  from = percent.of(before.active, before.observed)
-  to = percent.of(after.active, after.observed)
+fn rounded(from: Percent, to: Percent, behavior: Int, mix: Int, is_same_mix: Bool) -> Split {
   is_mix_larger = behavior.abs() <= mix.abs() and not is_same_mix
   from_mix = if is_mix_larger { to - from - points(behavior) } else { points(mix) }
   Split { before: from, after: to, behavior: to - from - from_mix, mix: from_mix }

@@ -335,7 +335,7 @@ fn Part.is_barely_there(self, other: Part) -> Bool {
 
 fn Part.share_active(self) -> F64 { F64(@active) / F64(@whole) }
 
-fn is_all_mix(before: Part, after: Part) -> Bool {
+fn is_barely_in_either(before: Part, after: Part) -> Bool {
   before.size == 0
     or after.size == 0
     or before.is_barely_there(after)
@@ -393,7 +393,7 @@ pub fn World.changes(self, is_weekly: Bool, age: Int) -> List<Change> {
 fn Change.formula(self) -> (F64, F64) {
   var behavior = 0.0, mix = 0.0
   for (_, before, after) in @parts {
-    if is_all_mix(before, after) {
+    if is_barely_in_either(before, after) {
       mix += (after.share_active() - before.share_active()) * 1000.0
     } else {
       behavior += (after.rate() - before.rate()) * (before.share() + after.share()) * 500.0
@@ -512,7 +512,7 @@ fn World.verdict_row(self, earlier: Group, later: Group, is_weekly: Bool) -> Ver
 // It's in tenths of a point, and not rounded.
 fn Change.margin(self) -> F64 {
   var sum = 0.0
-  for (_, before, after) in @parts.filter(each => not is_all_mix(each.1, each.2)) {
+  for (_, before, after) in @parts.filter(each => not is_barely_in_either(each.1, each.2)) {
     w = (before.share() + after.share()) / 2.0
     p = F64(before.active + after.active) / F64(before.size + after.size)
     sum += w.powi(2) * p * (1.0 - p) * (1.0 / F64(before.size) + 1.0 / F64(after.size))

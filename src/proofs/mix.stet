@@ -90,3 +90,20 @@ proof fn same_shares(sources: [SourceChange], from: Percent, to: Percent) {
   equal_ratios(2000 * active_before + before, 2 * before, 2000 * active_after + after, 2 * after)
   prove from.units == (2000 * active_before + before) / (2 * before)
 }
+
+// Two rates that are exactly the same are still the same when they're cut to nine places.
+proof fn same_rates(before: Retention, after: Retention) {
+  require before.observed > 0, after.observed > 0
+  claim if before.active * after.observed == after.active * before.observed {
+    rate(before) == rate(after)
+  }
+
+  equal_ratios(before.active * scale, before.observed, after.active * scale, after.observed)
+}
+
+proof fn equal_ratios(a: Int, b: Int, c: Int, d: Int) {
+  require a >= 0, b > 0, c >= 0, d > 0
+  claim if a * d == c * b { a / b == c / d }
+
+  prove (a * d) / (b * d) == a / b
+}
