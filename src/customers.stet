@@ -9,6 +9,8 @@ pub data Visit { day: Day, time: Int = no_time }
 
 pub Visit is Ordered
 
+pub fn Visit.new(day: Day, time: Int?) -> Visit { Visit { day, time: time else no_time } }
+
 // How many visits make a customer active.
 pub type MinVisits = Int where it >= 1, "must be at least 1"
 

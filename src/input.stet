@@ -30,10 +30,20 @@ pub fn Problem.message(self) -> LogLine {
   }
 }
 
+// What a date cell says: a UTC day and, for a timestamp, the nanoseconds into it. A leap second
+// makes its day a second longer.
+data When { day: Day, time: Int? = none }
+
+// If either is a plain date, only the days are compared.
+fn When.is_before(self, other: When) -> Bool {
+  if @day != other.day { return @day < other.day }
+  @time is some(mine) and other.time is some(theirs) and mine < theirs
+}
+
 pub fn read_sign_ups(path: Path) -> Roster {
   var roster = Roster()
   each_row(path, ["customer", "date", "source"], optional: [], row => {
-    roster.sign_up(customer_id(row), day_in(row, "date"), source_in(row) else "(none)")
+    roster.sign_up(customer_id(row), when_in(row, "date").day, source_in(row) else "(none)")
   })
 
   roster
@@ -41,7 +51,9 @@ pub fn read_sign_ups(path: Path) -> Roster {
 
 pub fn read_activity(path: Path, edit roster: Roster) {
   each_row(path, ["customer", "date"], optional: [], row => {
-    roster.record_activity(customer_id(row), visit_in(row, "date"))
+    id = customer_id(row)
+    when = when_in(row, "date")
+    roster.record_activity(id, Visit(when.day, when.time))
   })
 }
 
@@ -50,25 +62,16 @@ pub fn read_outages(path: Path, roster: Roster) -> List<Outage> {
   sources = Set.of(roster.by_id.map((_, account) => account.source))
   var outages = List<Outage>()
   each_row(path, ["start", "end"], optional: ["source"], row => {
-    first = day_in(row, "start")
-    last = day_in(row, "end")
-    source = source_in(row)
-    if last < first or (last == first and has_backwards_times(row)) {
-      fail Problem.backwards_outage
-    }
+    start = when_in(row, "start")
+    end = when_in(row, "end")
+    if end.is_before(start) { fail Problem.backwards_outage }
 
+    source = source_in(row)
     if source is some(name) and not sources.has(name) { fail Problem.unknown_source(name) }
-    outages.push(Outage { days: Run { first, last }, source })
+    outages.push(Outage { days: Run { first: start.day, last: end.day }, source })
   })
 
   outages
-}
-
-// Ask this only within one day, because a leap second is parsed as the start of the next.
-fn has_backwards_times(row: csv.LineReader) -> Bool {
-  timestamp_in(row, "start") is some(start)
-    and timestamp_in(row, "end") is some(end)
-    and end < start
 }
 
 fn each_row(
@@ -126,25 +129,19 @@ fn customer_id(row: csv.LineReader) -> Str {
 
 fn source_in(row: csv.LineReader) -> Text? { unicode.lower(try cell(row, "source")) }
 
-fn day_in(row: csv.LineReader, column: Str) -> Day { visit_in(row, column).day }
-
-fn visit_in(row: csv.LineReader, column: Str) -> Visit {
+fn when_in(row: csv.LineReader, column: Str) -> When {
   text = cell(row, column) else fail Problem.bad_date(column)
-  parse_visit(text) else fail Problem.bad_date(column)
-}
-
-fn timestamp_in(row: csv.LineReader, column: Str) -> time.Timestamp? {
-  time.Timestamp.parse(try cell(row, column)) catch _ { none }
+  parse_when(text) else fail Problem.bad_date(column)
 }
 
 // Reads a date, or an RFC 3339 timestamp as its date and time in UTC.
-fn parse_visit(text: Str) -> Visit? {
-  if time.Date.parse(text) is some(date) { return Visit { day: try Day.of(date.day_number()) } }
+fn parse_when(text: Str) -> When? {
+  if time.Date.parse(text) is some(date) { return When { day: try Day.of(date.day_number()) } }
   timestamp = time.Timestamp.parse(text) catch _ { return none }
   (seconds, nanos) = timestamp.to_parts()
 
   // `parse` reads 23:59:60 as the second after it, which is on the next day.
   is_leap_second = text.slice(17, 19) == "60"
   day = try Day.of((seconds - Int(is_leap_second)).floor_div(seconds_per_day))
-  Visit { day, time: (seconds - day * seconds_per_day) * 1_000_000_000 + nanos }
+  When { day, time: (seconds - day * seconds_per_day) * 1_000_000_000 + nanos }
 }

@@ -12,7 +12,7 @@ fn just_ann() -> Roster {
   read_sign_ups(file("customer,date,source\nann,2024-01-05,ads\n"))
 }
 
-fn parse_day(text: Str) -> Day? { parse_visit(text)?.day }
+fn parse_day(text: Str) -> Day? { parse_when(text)?.day }
 
 expect parse_day("2021-01-01T00:30:00+01:00") == day("2020-12-31")
 expect parse_day(each("2016-12-31T23:59:60Z", "2017-01-01T08:59:60.5+09:00")) == day("2016-12-31")
