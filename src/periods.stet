@@ -11,10 +11,17 @@ pub data Run { first: Day, last: Int } where first <= last
 
 pub fn Run.has(self, day: Int) -> Bool { @first <= day <= @last }
 
-// A whole week or month, which only Python forms. Code that doesn't need the label takes a Run.
+// A whole week or month, as Python formed it. Code that doesn't need the label takes a Run.
 pub data Period { label: Text, days: Run }
 
 pub port Calendar {
   // Lists the periods in order, from the one that has `first` to the one that has `last`.
-  periods_between(unit: Unit, first: Day, last: Day) readonly -> List<Period>
+  // Each is its label, its first day and its last. Nested records are slow to come from Python, and
+  // a placeholder date can make half a million periods.
+  periods_between(unit: Unit, first: Day, last: Day) readonly -> List<(Text, Day, Int)>
+}
+
+pub fn between(unit: Unit, first: Day, last: Day) -> List<Period> {
+  Calendar.periods_between(unit, first, last)
+    .map(((label, from, to)) => Period { label, days: Run { first: from, last: to } })
 }

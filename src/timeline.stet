@@ -1,6 +1,6 @@
 // An unbroken run of weeks or months. Nothing can be proved about the Python that forms them, so
 // its answer is checked here.
-import ./periods { Calendar, Day, Period, Unit }
+import ./periods { Day, Period, Unit }
 
 pub type Timeline { pub readonly periods: List<Period> }
   // No day is in two periods, and none falls between two.
@@ -28,11 +28,10 @@ pub fn Timeline.between(unit: Unit, first: Day, last: Day) -> Timeline {
   require first <= last
   claim if succeeds { result.spans(first) and result.spans(last) }
 
-  periods = Calendar.periods_between(unit, first, last)
-  has_both_ends =
-    periods.first()?.days.has(first) == true and periods.last()?.days.has(last) == true
-  if not has_both_ends or not is_unbroken(periods) { fail BrokenCalendar {} }
-  Timeline { periods }
+  found = periods.between(unit, first, last)
+  has_both_ends = found.first()?.days.has(first) == true and found.last()?.days.has(last) == true
+  if not has_both_ends or not is_unbroken(found) { fail BrokenCalendar {} }
+  Timeline { periods: found }
 }
 
 fn is_unbroken(periods: [Period]) -> Bool {

@@ -1,7 +1,7 @@
 // These tests call the real Python, except where they set its answer.
 import time
 import ./helpers { day }
-import ./periods { Run }
+import ./periods { Calendar }
 
 fn labels(unit: Unit, first: Str, last: Str) -> Text {
   Timeline.between(unit, day(first), day(last)).periods.map(period => period.label).join(" ")
@@ -43,10 +43,7 @@ test "Python agrees with Stet's own calendar on every day of a 28-year cycle" {
 
 test "an answer with an overlap, a gap or a missing end is refused" {
   (first, last) = each((6, 13), (8, 13), (7, 9))
-  Calendar.periods_between.answer_next([
-    Period { label: "a", days: Run { first: 0, last: 6 } },
-    Period { label: "b", days: Run { first, last } },
-  ])
+  Calendar.periods_between.answer_next([("a", 0, 6), ("b", first, last)])
   expect Timeline.between(:week, 0, 10) fails BrokenCalendar {}
 
   Calendar.periods_between.answer_next([])
