@@ -19,13 +19,11 @@ None.
 These are the rules that neither SPEC.md nor README.md gives.
 
 ### Sign-ups and activity
-- Days are UTC days. For another zone, give plain dates in that zone.
 - Years run from 1 to 9999, as Python's do. A placeholder sign-up date, such as 0001-01-01, is taken as real.
-- Only the day of a sign-up counts. Of two on the same day, the source that sorts first wins.
 - Sign-ups are taken to be complete even during an outage. One after `--through` still joins its starting group, and is counted as new if its period has begun.
 - Activity before a customer's sign-up changes no figure.
 - Timestamps are compared to the nanosecond. A plain date and a timestamp are two visits, even at midnight.
-- Ids and sources are trimmed of every kind of space. A blank source in the sign-ups is called `(none)`.
+- Ids and sources are trimmed of every kind of space.
 - Two sources are the same only if their lower cases are. So `STRASSE` and `straße` are two, as are the Turkish `IŞIK` and `ışık`.
 
 ### Outages
@@ -41,9 +39,9 @@ These are the rules that neither SPEC.md nor README.md gives.
 - Margin is 200 times the square root of the sum of w² × p × (1 − p) × (1/m + 1/n), to the nearest tenth. If that's 0.0, it's 0.1, both as printed and for the verdict. The sum is over the sources that are more than barely in both groups: m and n are a source's customers, w is the mean of its shares, and p is the share of those m + n who were active.
 
 ### Warnings
-- The warnings about the files come once, whatever `--by` says: unknown ids, then an empty or unfinished last day, then possible outages. After them come empty periods and then groups with no activity, for the weeks and then for the months, if they're shown.
+- The warnings about the files come once, whatever `--by` says: unknown ids, then an empty or unfinished last day, then possible outages. After them come empty periods and then inactive groups, for the weeks and then for the months, if they're shown.
 - The longest possible outage comes first, then the earliest, then everybody's, then the sources' by name.
-- In the warning of groups with no activity, a group's next period is always +1, whatever `--age` says, and a record counts even if it's from an outage.
+- In the warning of inactive groups, a group's next period is always +1, whatever `--age` says, and a record counts even if it's from an outage.
 
 ### Refusals
 - A `--through` day that isn't over yet is refused, even for made-up data.
