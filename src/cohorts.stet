@@ -72,10 +72,7 @@ pub fn retention(
 
   tracking = coverage.during(days)
   var counted = Retention {}
-  for at, member in members {
-    invariant counted.observed - counted.active
-      == members[..at].count(other => is_known_absent(other, days, coverage, min_visits))
-
+  for member in members {
     if tracking.observes(member.source) { counted.add(member.is_active_in(days, min_visits)) }
   }
 

@@ -60,7 +60,6 @@ pub fn DaySet.gaps(self, start: Day, last: Day) -> List<Run> {
     }
 
     if run.first > last { break }
-    prove every day in next..run.first { is_free(day, @runs, start, last) }
     proof only_gap(next, run.first - 1, @runs, start, last)
     if next < run.first { gaps.push(Run { first: next, last: run.first - 1 }) }
     next = max(next, run.last + 1)

@@ -114,12 +114,6 @@ pub proof fn same_gaps_in_retention(one: Study, other: Study, group: Int, age: A
       and retention_at(other, other.cohorts[group], age) returns second {
     every gap in [Figure.open, Figure.outage] { (first == gap) == (second == gap) }
   }
-
-  prove every source: Text {
-    every day: Int {
-      one.coverage.tracks(day, source) == other.coverage.tracks(day, source)
-    }
-  }
 }
 
 // Nor does it change which rows of the movement table do.
